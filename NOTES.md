@@ -1,0 +1,19 @@
+# Notes
+
+## Open questions
+- **Where is the old C module?** It didn't come with the spec, so legacy/ holds one written from the
+  spec's description. Its signal thresholds are a guess, and so is that it knows nothing of locks.
+  Put the real one behind src/legacy.c before using this on a real network.
+- **Is disruption counted in radios or in machines?** In radios, as the title says. Every radio
+  counts the same.
+- **What if radios that are already live clash with each other?** The final plan has to keep every
+  pair apart, so they're retuned too. Such a clash lasts until the step that mends it.
+
+## Rules that must always hold
+1. When the work is done, every cell is on a channel of the band, and every interfering pair is the
+   required number of channels apart.
+2. A locked radio is never retuned or switched off, even for a moment.
+3. No step creates a clash between live radios.
+4. Every radio that's switched off is named, and comes back on.
+5. Few radios are retuned, and never more than in a usable plan from the old module.
+6. I'm only told that a plan is the smallest, or that there is none, when that's true.
