@@ -1,0 +1,95 @@
+// The rules that a list of steps has to keep, and the check that stands between the planner and the
+// user. The rules are written against the old module's pairs, and share no code with the check.
+import ./legacy { Pair }
+import ./site { Channel, Site }
+
+// Puts one radio on a channel, or switches it off if there's none.
+pub data Step { cell: Size, channel: Channel? }
+
+spec fn channel_after(site: Site, steps: [Step], cell: Int) -> Channel? {
+  last = steps.last() else return site.cells.get(cell)?.channel
+  if last.cell == cell { last.channel } else { channel_after(site, steps[..steps.size - 1], cell) }
+}
+
+spec fn clashes_after(site: Site, steps: [Step], pair: Pair) -> Bool {
+  channel_after(site, steps, pair.first) is some(one)
+    and channel_after(site, steps, pair.second) is some(other)
+    and one < other + pair.gap
+    and other < one + pair.gap
+}
+
+spec fn ends_with_all_on_air(site: Site, steps: [Step]) -> Bool {
+  every cell in 0..site.cells.size {
+    channel_after(site, steps, cell) is some(channel) and channel <= site.channel_count
+  }
+}
+
+spec fn ends_with_pairs_apart(site: Site, steps: [Step]) -> Bool {
+  every pair in site.pairs { not clashes_after(site, steps, pair) }
+}
+
+spec fn spares_locked_radios(site: Site, steps: [Step]) -> Bool {
+  every step in steps {
+    step.cell < site.cells.size and not site.cells[step.cell].is_locked
+  }
+}
+
+// A step leaves its radio in the band or off, and clear of every live radio.
+spec fn is_clean(site: Site, steps: [Step], at: Int) -> Bool {
+  step = steps.get(at) else return false
+  (step.channel else 1) <= site.channel_count and every pair in site.pairs {
+    if step.cell == pair.first or step.cell == pair.second {
+      not clashes_after(site, steps[..at + 1], pair)
+    }
+  }
+}
+
+pub spec fn keeps_the_rules(site: Site, steps: [Step]) -> Bool {
+  ends_with_all_on_air(site, steps)
+    and ends_with_pairs_apart(site, steps)
+    and spares_locked_radios(site, steps)
+    and every at in 0..steps.size { is_clean(site, steps, at) }
+}
+
+pub fn is_safe(site: Site, steps: [Step]) -> Bool {
+  claim if result { keeps_the_rules(site, steps) }
+
+  var live = site.channels()
+  for at, step in steps {
+    invariant live.size == site.cells.size
+    invariant every cell in 0..live.size { live[cell] == channel_after(site, steps[..at], cell) }
+    invariant spares_locked_radios(site, steps[..at])
+    invariant every done in 0..at { is_clean(site, steps, done) }
+
+    if step.cell >= live.size or site.cells[step.cell].is_locked { return false }
+    live[step.cell] = step.channel
+    if step.channel is not none and not is_well_placed(site, step.cell, live) { return false }
+  }
+
+  for cell in 0..live.size {
+    if not is_well_placed(site, cell, live) { return false }
+  }
+
+  true
+}
+
+fn is_well_placed(site: Site, cell: Size, live: [Channel?]) -> Bool {
+  live[cell] is some(channel)
+    and channel <= site.channel_count
+    and site.is_clear(cell, channel, live)
+}
+
+// The harm itself: two radios never start to clash, however far the work has got.
+pub proof fn no_step_creates_a_clash(site: Site, steps: [Step], at: Size, pair: Pair) {
+  require keeps_the_rules(site, steps), at < steps.size, site.pairs.has(pair)
+  claim if clashes_after(site, steps[..at + 1], pair) { clashes_after(site, steps[..at], pair) }
+}
+
+// A locked radio is on its own channel, however far the work has got.
+pub proof fn locked_radios_never_change(site: Site, steps: [Step], done: Size, cell: Size) {
+  require keeps_the_rules(site, steps), done <= steps.size
+  require cell < site.cells.size, site.cells[cell].is_locked
+  claim channel_after(site, steps[..done], cell) == site.cells[cell].channel
+
+  if done > 0 { locked_radios_never_change(site, steps, done - 1, cell) }
+}

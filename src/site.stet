@@ -1,0 +1,54 @@
+// A factory's network as it is before the work: its cells, its band and who interferes with whom.
+import ./legacy { Gap, Pair }
+
+pub type Channel = Int where it >= 1
+
+// A new cell has no channel yet.
+pub data Cell { name: Text, channel: Channel? = none, is_locked: Bool = false }
+
+// One side's view of an interfering pair.
+pub data Rival { cell: Size, gap: Gap }
+
+pub type Site {
+  pub readonly channel_count: Channel,  // The band is the channels from 1 to this.
+  pub readonly cells: List<Cell>,
+  pub readonly pairs: List<Pair>,
+  pub readonly rivals: List<List<Rival>>,  // The same pairs, listed under each of their cells.
+}
+  claim @rivals.size == @cells.size
+  claim every pair in @pairs { is_listed(pair, @rivals) }
+
+spec fn is_listed(pair: Pair, rivals: [List<Rival>]) -> Bool {
+  pair.second < rivals.size
+    and rivals[pair.first].has(Rival { cell: pair.second, gap: pair.gap })
+    and rivals[pair.second].has(Rival { cell: pair.first, gap: pair.gap })
+}
+
+pub fn Site.new(channel_count: Channel, take cells: List<Cell>, take pairs: List<Pair>) -> Site {
+  claim result.channel_count == channel_count
+  claim result.cells == old cells and result.pairs == old pairs
+
+  var rivals = List.filled(cells.size, List<Rival>())
+  for at, pair in pairs {
+    invariant rivals.size == cells.size
+    invariant every done in pairs[..at] { is_listed(done, rivals) }
+
+    rivals[pair.first].push(Rival { cell: pair.second, gap: pair.gap })
+    rivals[pair.second].push(Rival { cell: pair.first, gap: pair.gap })
+  }
+
+  Site { channel_count, cells, pairs, rivals }
+}
+
+// Each cell's channel before the work.
+pub fn Site.channels(self) -> List<Channel?> { @cells.map(cell => cell.channel) }
+
+// Whether a cell on `channel` clashes with this rival, given each cell's channel or none if it's
+// off.
+pub fn Rival.blocks(self, channel: Channel, channels: [Channel?]) -> Bool {
+  channels[@cell] is some(theirs) and (channel - theirs).abs() < @gap
+}
+
+pub fn Site.is_clear(self, cell: Size, channel: Channel, channels: [Channel?]) -> Bool {
+  not @rivals[cell].any(rival => rival.blocks(channel, channels))
+}
