@@ -1,0 +1,93 @@
+// Puts the changes from a site's channels to a target plan in an order that creates no clash.
+import ./safety { Step }
+import ./site { Channel, Rival, Site }
+
+type Work {
+  site: read Site,
+  target: [Channel?],
+  live: List<Channel?>,
+  blockers: Map<Size, Int> = Map(),  // For each radio that's yet to move, how many are in its way.
+  ready: Deque<Size> = Deque(),
+  steps: List<Step> = [],
+}
+
+// The target has to keep every pair apart. A live radio that has no channel there is switched off
+// for good, which only the old module's plans ask for.
+pub fn working_order(site: Site, target: [Channel?]) -> List<Step> {
+  var work = Work { site, target, live: site.channels() }
+  changed =
+    List.filled_by(target.size, cell => cell).filter(cell => target[cell] != work.live[cell])
+  movers = changed.filter(cell => site.cells[cell].channel is not none)
+  for cell in movers {
+    count = site.rivals[cell].count(rival => work.waits_for(cell, rival))
+    work.blockers[cell] = count
+    if count == 0 { work.ready.push_back(cell) }
+  }
+
+  work.move_ready_radios()
+  for cell in movers {
+    while work.blockers.has(cell) {
+      work.break_ring(work.ring_ahead_of(cell))
+      work.move_ready_radios()
+    }
+  }
+
+  // New cells come last, when nothing is in their way.
+  for cell in changed {
+    if site.cells[cell].channel is none { work.take_step(cell, target[cell]) }
+  }
+
+  work.steps
+}
+
+fn Work.waits_for(self, cell: Size, rival: Rival) -> Bool {
+  @target[cell] is some(channel) and rival.blocks(channel, @live)
+}
+
+// The radios that this one is keeping from their targets.
+fn Work.held_up_by(self, cell: Size) -> List<Size> {
+  @site.rivals[cell]
+    .filter(rival => @blockers.has(rival.cell) and @waits_for(rival.cell, Rival { ..rival, cell }))
+    .map(rival => rival.cell)
+}
+
+fn Work.take_step(edit self, cell: Size, channel: Channel?) {
+  for waiter in @held_up_by(cell) {
+    edit count = @blockers.get(waiter) else panic("only a radio that's yet to move is held up")
+    count -= 1
+
+    // A radio that was set aside goes first, to keep its outage short.
+    if count > 0 { continue }
+    if @live[waiter] is none { @ready.push_front(waiter) } else { @ready.push_back(waiter) }
+  }
+
+  @live[cell] = channel
+  @steps.push(Step { cell, channel })
+}
+
+fn Work.move_ready_radios(edit self) {
+  while @ready.pop_front() is some(cell) {
+    _ = @blockers.swap_remove(cell)
+    @take_step(cell, @target[cell])
+  }
+}
+
+// When no radio is ready, each waits for another, so following the waits leads into a ring.
+fn Work.ring_ahead_of(self, start: Size) -> List<Size> {
+  var path = Set<Size>(), cell = start
+  while not path.has(cell) {
+    path.add(cell)
+    blocker = @site.rivals[cell].first_where(rival => @waits_for(cell, rival))
+      else panic("a radio that isn't ready waits for another")
+    cell = blocker.cell
+  }
+
+  visited = path.keys()
+  copy visited[(visited.find(cell) else panic("the path came back to this radio"))..]
+}
+
+// Switches off the radio that holds up the most others, as it's likely to be in the most rings.
+fn Work.break_ring(edit self, ring: [Size]) {
+  cell = ring.max_by(member => @held_up_by(member).size) else panic("a ring isn't empty")
+  @take_step(cell, none)
+}

@@ -1,0 +1,61 @@
+import random
+import ./safety
+import ./samples { all_plans, live, new_cell, off, random_site, site_of, tune }
+
+test "a chain is worked from its far end, and the new cell comes last" {
+  site = site_of(3, [new_cell(), live(1), live(2)], [(0, 1, 1), (1, 2, 1)])
+  expect working_order(site, [1, 2, 3]) == [tune(2, 3), tune(1, 2), tune(0, 1)]
+}
+
+test "a radio waits for one that's on a nearby channel" {
+  site = site_of(6, [live(1), live(4)], [(0, 1, 2)])
+  expect working_order(site, [3, 6]) == [tune(1, 6), tune(0, 3)]
+}
+
+test "one of two radios that trade channels is switched off" {
+  site = site_of(2, [live(1), live(2)], [(0, 1, 1)])
+  expect working_order(site, [2, 1]) == [off(0), tune(1, 1), tune(0, 2)]
+}
+
+test "one radio is enough to break two rings that share it" {
+  site = site_of(2, [live(1), live(2), live(1)], [(0, 1, 1), (1, 2, 1)])
+  expect working_order(site, [2, 1, 2]) == [off(1), tune(0, 2), tune(2, 2), tune(1, 1)]
+}
+
+test "a radio with no target is switched off before its channel is reused" {
+  site = site_of(1, [new_cell(), live(1)], [(0, 1, 1)])
+  expect working_order(site, [1, none]) == [off(1), tune(0, 1)]
+}
+
+// Whether the radios can go straight to their targets, one at a time.
+fn has_direct_order(site: Site, target: [Channel?]) -> Bool {
+  var channels = site.channels()
+  for _ in site.cells {
+    for cell, channel in target {
+      if channels[cell] is not none and channel is some(c) and site.is_clear(cell, c, channels) {
+        channels[cell] = channel
+      }
+    }
+  }
+
+  List.filled_by(target.size, c => channels[c] is none or channels[c] == target[c]).all(ok => ok)
+}
+
+test "every plan is reached safely, and directly if it can be" {
+  var rng = random.new(1), detours = 0
+  for _ in 0..150 {
+    site = random_site(edit rng, 6, 4)
+    for target in all_plans(site) {
+      steps = working_order(site, target)
+      var channels = site.channels()
+      for step in steps { channels[step.cell] = step.channel }
+      expect safety.is_safe(site, steps) and channels == target
+
+      changes = List.filled_by(6, cell => target[cell] != site.cells[cell].channel).count(c => c)
+      expect (steps.size == changes) == has_direct_order(site, target)
+      if steps.size > changes { detours += 1 }
+    }
+  }
+
+  expect detours > 100
+}
