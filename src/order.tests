@@ -38,7 +38,7 @@ fn has_direct_order(site: Site, target: [Channel?]) -> Bool {
     }
   }
 
-  List.filled_by(target.size, c => channels[c] is none or channels[c] == target[c]).all(ok => ok)
+  site.cells_where(cell => channels[cell] is not none and channels[cell] != target[cell]).is_empty()
 }
 
 test "every plan is reached safely, and directly if it can be" {
@@ -51,7 +51,7 @@ test "every plan is reached safely, and directly if it can be" {
       for step in steps { channels[step.cell] = step.channel }
       expect safety.is_safe(site, steps) and channels == target
 
-      changes = List.filled_by(6, cell => target[cell] != site.cells[cell].channel).count(c => c)
+      changes = site.cells_where(cell => target[cell] != site.cells[cell].channel).size
       expect (steps.size == changes) == has_direct_order(site, target)
       if steps.size > changes { detours += 1 }
     }

@@ -40,6 +40,15 @@ pub fn Site.new(channel_count: Channel, take cells: List<Cell>, take pairs: List
   Site { channel_count, cells, pairs, rivals }
 }
 
+pub fn Site.cells_where(self, is_wanted: fn(Size) -> Bool) -> List<Size> {
+  var found = List<Size>()
+  for cell in 0..@cells.size {
+    if is_wanted(cell) { found.push(cell) }
+  }
+
+  found
+}
+
 // Each cell's channel before the work.
 pub fn Site.channels(self) -> List<Channel?> { @cells.map(cell => cell.channel) }
 

@@ -1,0 +1,83 @@
+import random
+import ./samples { all_plans, live, locked, new_cell, random_site, site_of, tune }
+
+fn retuned_by(site: Site, steps: [Step]) -> Int {
+  Set.of(steps.map(step => step.cell)).count(cell => site.cells[cell].channel is not none)
+}
+
+// The answer by brute force, which is none if there's no plan.
+fn fewest_retunings(site: Site) -> Int? {
+  all_plans(site)
+    .map(plan => {
+      var count = 0
+      for index, cell in site.cells {
+        if cell.channel is not none and cell.channel != plan[index] { count += 1 }
+      }
+
+      count
+    })
+    .min()
+}
+
+test "a new cell takes a clear channel if there is one" {
+  site = site_of(3, [live(1), new_cell(), live(3)], [(0, 1, 1), (1, 2, 1)])
+  expect plan(site, usual_effort) == Plan { steps: [tune(1, 2)], fewest_possible: 0 }
+}
+
+test "the search goes further out when a locked radio closes the short way" {
+  pairs: List<(Size, Size, legacy.Gap)> = [(0, 1, 1), (0, 2, 1), (2, 3, 1)]
+  free = site_of(2, [new_cell(), live(1), live(2), live(1)], pairs)
+  expect plan(free, usual_effort).steps == [tune(1, 2), tune(0, 1)]
+
+  held = site_of(2, [new_cell(), locked(1), live(2), live(1)], pairs)
+  expect retuned_by(held, plan(held, usual_effort).steps) == 2
+}
+
+test "a clash among live radios is mended by moving the one that's in every clash" {
+  site = site_of(2, [live(1), live(1), live(1)], [(0, 1, 1), (0, 2, 1)])
+  expect plan(site, usual_effort).steps == [tune(0, 2)]
+}
+
+test "locked radios that clash are named" {
+  site = site_of(9, [live(1), locked(4), locked(5)], [(0, 1, 1), (1, 2, 2)])
+  expect plan(site, usual_effort) fails :locked_clash(Pair { first: 1, second: 2, gap: 2 })
+}
+
+test "a huge band is no harder, and radios may stay at its top" {
+  top = Int.max_value()
+  site = site_of(
+    top,
+    [live(top), live(top), live(top - 2), new_cell()],
+    [(0, 1, 1), (0, 2, 3), (0, 3, 3)],
+  )
+  expect retuned_by(site, plan(site, usual_effort).steps) == 1
+
+  held = site_of(top, [live(top), live(top), locked(top - 1)], [(0, 1, 1), (0, 2, 2)])
+  expect plan(held, usual_effort).steps == [tune(0, 1)]
+}
+
+test "small sites get the smallest plan, and are refused only if there's none" {
+  var rng = random.new(2), seen = Set<Int?>()
+  for _ in 0..1_500 {
+    site = random_site(edit rng, rng.between(0, 7), rng.between(1, 5))
+    fewest = fewest_retunings(site)
+    seen.add(fewest)
+    if fewest is none {
+      expect plan(site, usual_effort) fails :impossible | :locked_clash(_)
+    } else {
+      found = plan(site, usual_effort)
+      expect retuned_by(site, found.steps) == fewest and found.fewest_possible == fewest
+    }
+  }
+
+  expect seen.has(none) and seen.has(4)
+}
+
+test "bands wider than the search looks at still get the smallest plan" {
+  var rng = random.new(3)
+  for _ in 0..100 {
+    site = random_site(edit rng, 3, 14)
+    fewest = fewest_retunings(site) else continue
+    expect retuned_by(site, plan(site, usual_effort).steps) == fewest
+  }
+}
