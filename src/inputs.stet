@@ -1,0 +1,86 @@
+// Reads the list of cells and the survey, which are both CSV files with a header row.
+import csv
+import ./legacy { Reading }
+import ./site { Cell, Channel }
+
+pub data Mistake { message: Text }
+
+fn mistake(line: Int, message: Str) -> Mistake { Mistake { message: "line {line}: {message}" } }
+
+// Passes each row's line number, and its trimmed values in the three named columns. The columns are
+// required, so that a misspelled "locked" can't unlock every radio.
+fn each_row(text: Str, columns: [Str; 3], handle: fn(Int, Str, Str, Str) fails Mistake) {
+  {
+    var reader = csv.named_reader(text, ',')
+    reader.rename_columns(name => name.trim().lower_ascii())
+    at = columns.map(column => {
+      reader.names.find_where(name => name == column)
+        else fail Mistake { message: "there's no column named {column}" }
+    })
+
+    while reader.next() {
+      row = reader.row
+      handle(reader.line, row[at[0]].trim(), row[at[1]].trim(), row[at[2]].trim())
+    }
+  } catch csv.ParseError(e) {
+    fail mistake(e.line, e.kind.message().text())
+  }
+}
+
+pub fn read_cells(text: Str, channel_count: Channel) -> List<Cell> {
+  var cells = List<Cell>(), names = Set<Text>()
+  each_row(text, ["cell", "channel", "locked"], (line, name, channel_text, locked) => {
+    if name.is_empty() or name.char_list().any(c => c.is_unsafe_to_print()) {
+      fail mistake(line, "a cell needs a name that can be printed")
+    }
+
+    if names.has(name) { fail mistake(line, "{name} is listed twice") }
+    names.add(name)
+
+    channel = read_channel(line, channel_text, channel_count)
+    is_locked = match locked.lower_ascii() {
+      "yes" => true
+      "no" | "" => false
+      else => fail mistake(line, "locked has to be yes, no or blank")
+    }
+
+    if is_locked and channel is none { fail mistake(line, "{name} is locked, but has no channel") }
+    cells.push(Cell { name, channel, is_locked })
+  })
+
+  cells
+}
+
+fn read_channel(line: Int, text: Str, channel_count: Channel) -> Channel? {
+  if text.is_empty() { return none }
+  if text.to_int() is some(channel) and 1 <= channel <= channel_count { return channel }
+  fail mistake(line, "the channel has to be from 1 to {channel_count}, or blank for a new cell")
+}
+
+pub fn read_survey(text: Str, cells: [Cell]) -> List<Reading> {
+  var positions = Map<Str, Size>()
+  for position, cell in cells { positions[cell.name] = position }
+
+  var readings = List<Reading>(), spots = Map<Text, Size>()
+  var is_heard = List.filled(cells.size, false)
+  each_row(text, ["spot", "cell", "dbm"], (line, spot_name, name, level) => {
+    if spot_name.is_empty() { fail mistake(line, "a spot needs a name") }
+    cell = positions.get(name) else fail mistake(line, "{name} isn't in the list of cells")
+    dbm = read_level(level) else fail mistake(line, "dbm has to be a number, such as -67.5")
+    spot_count = spots.size
+    readings.push(Reading { spot: spots.get_or_insert(spot_name, spot_count), cell, dbm })
+    is_heard[cell] = true
+  })
+
+  // A cell that wasn't surveyed would seem to interfere with nothing, and be given any channel.
+  if is_heard.find(false) is some(cell) {
+    fail Mistake { message: "there's no reading of {cells[cell].name}" }
+  }
+
+  readings
+}
+
+fn read_level(text: Str) -> F64? {
+  dbm = try text.to_float()
+  if dbm.is_finite() { dbm } else { none }
+}

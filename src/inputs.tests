@@ -1,0 +1,56 @@
+fn cells_mistake(rows: Str) -> Text {
+  _ = read_cells("cell,channel,locked\n{rows}", 6) catch e { return e.message }
+  "no mistake"
+}
+
+fn survey_mistake(rows: Str) -> Text {
+  _ = read_survey("spot,cell,dbm\n{rows}", [Cell { name: "a" }]) catch e { return e.message }
+  "no mistake"
+}
+
+test "cells are read by column name, as a spreadsheet might write them" {
+  text =
+    "\u{feff}Locked, Cell ,notes,Channel\r\nYES,\"press, east\",x,6\r\nno,b,,1\r\n\r\n, c ,, \r\n"
+  expect read_cells(text, 6) == [
+    Cell { name: "press, east", channel: 6, is_locked: true },
+    Cell { name: "b", channel: 1 },
+    Cell { name: "c" },
+  ]
+}
+
+test "a list without its locked column is refused" {
+  expect read_cells(each("cell,channel\na,1\n", "cell,channel,lock\na,1,yes\n"), 6) fails Mistake {
+    message: "there's no column named locked",
+  }
+
+  expect read_cells("", 6) fails Mistake { .. }
+  expect read_cells("cell,channel,locked,Locked\na,1,no,yes\n", 6) fails Mistake { .. }
+}
+
+test "a mistake in the cells is reported with its line" {
+  expect cells_mistake("a,1,\nb,2,\na,3,") == "line 4: a is listed twice"
+  expect cells_mistake("a,,yes") == "line 2: a is locked, but has no channel"
+  expect cells_mistake("a,1,true") == "line 2: locked has to be yes, no or blank"
+  expect cells_mistake("a,1").starts_with("line 2: ")
+  expect cells_mistake("{each("", "a\u{1b}", "\"a\nb\"")},1,")
+    == "line 2: a cell needs a name that can be printed"
+  expect cells_mistake("a,{each("0", "7", "1.5", "x", "99999999999999999999")},")
+    == "line 2: the channel has to be from 1 to 6, or blank for a new cell"
+}
+
+test "readings are numbered by spot and by cell" {
+  text = "spot,cell,dbm\ndock,b,-61.5\ngate,a,-70\ndock,a,-90\n"
+  expect read_survey(text, [Cell { name: "a" }, Cell { name: "b" }]) == [
+    Reading { spot: 0, cell: 1, dbm: -61.5 },
+    Reading { spot: 1, cell: 0, dbm: -70.0 },
+    Reading { spot: 0, cell: 0, dbm: -90.0 },
+  ]
+}
+
+test "a mistake in the survey is reported" {
+  expect survey_mistake("") == "there's no reading of a"
+  expect survey_mistake("dock,b,-60") == "line 2: b isn't in the list of cells"
+  expect survey_mistake(",a,-60") == "line 2: a spot needs a name"
+  expect survey_mistake("dock,a,{each("", "weak", "nan", "-inf", "-1e999")}")
+    == "line 2: dbm has to be a number, such as -67.5"
+}
