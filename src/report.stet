@@ -1,0 +1,57 @@
+// Words a plan for the person who will carry it out.
+import ./planner { NoPlan, Plan }
+import ./safety { Step }
+import ./site { Cell, Channel, Site }
+
+pub fn plan_text(site: Site, plan: Plan) -> Text {
+  proved require safety.keeps_the_rules(site, plan.steps)
+
+  names = switched_off(plan.steps).map(cell => site.cells[cell].name)
+  outages = if names.is_empty() {
+    "No radio has to be switched off."
+  } else {
+    "Switched off temporarily: {names.join(", ")}"
+  }
+
+  "{steps_text(site, plan.steps)}\n{outages}\nNo plan retunes fewer radios.\n"
+}
+
+fn switched_off(steps: [Step]) -> List<Size> {
+  claim every step in steps {
+    if step.channel is none { result.has(step.cell) }
+  }
+
+  steps.filter(step => step.channel is none).map(step => step.cell)
+}
+
+fn steps_text(site: Site, steps: [Step]) -> Text {
+  if steps.is_empty() { return "Nothing has to change.\n" }
+
+  var text = "", live = site.channels()
+  for index, step in steps {
+    text.add("{index + 1}. {instruction(site.cells[step.cell], live[step.cell], step.channel)}\n")
+    live[step.cell] = step.channel
+  }
+
+  text
+}
+
+fn instruction(cell: Cell, before: Channel?, after: Channel?) -> Text {
+  match (before, after) {
+    (_, none) => "Switch off {cell.name}"
+    (some(from), some(to)) => "Retune {cell.name} from channel {from} to {to}"
+    (none, some(to)) if cell.channel is none => "Switch on new cell {cell.name} on channel {to}"
+    (none, some(to)) => "Switch {cell.name} back on, on channel {to}"
+  }
+}
+
+pub fn no_plan_text(site: Site, reason: NoPlan) -> Text {
+  match reason {
+    :locked_clash(pair) => {
+      names = "{site.cells[pair.first].name} and {site.cells[pair.second].name}"
+      "there's no plan: {names} are both locked, but need to be {pair.gap.with_noun("channel")} apart"
+    }
+    :impossible => "there's no plan: the cells need more channels or fewer locks"
+    :gave_up => "no plan was found, though there may be one. Try a higher --effort"
+  }
+}
