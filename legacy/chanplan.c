@@ -60,3 +60,36 @@ done:
   free(rivals);
   return has_memory;
 }
+
+static int by_second(const void *a, const void *b) {
+  return compare(((const struct cp_pair *)a)->second, ((const struct cp_pair *)b)->second);
+}
+
+bool cp_assign(struct cp_pair *pairs, size_t pair_count, size_t cell_count, int64_t channel_count,
+               int64_t *channels) {
+  if (pair_count > 0) qsort(pairs, pair_count, sizeof *pairs, by_second);
+
+  for (size_t cell = 0, end = 0; cell < cell_count; cell++) {
+    // The earlier cells can't rule out every channel up to `highest`.
+    size_t start = end;
+    int64_t highest = 1;
+    for (; end < pair_count && pairs[end].second == cell; end++) highest += 2 * pairs[end].gap - 1;
+
+    bool *is_taken = calloc(highest + 1, sizeof *is_taken);
+    if (!is_taken) return false;
+    for (size_t i = start; i < end; i++) {
+      int64_t theirs = channels[pairs[i].first];
+      if (theirs == 0) continue;
+      for (int64_t c = theirs - pairs[i].gap + 1; c < theirs + pairs[i].gap; c++) {
+        if (c >= 1 && c <= highest) is_taken[c] = true;
+      }
+    }
+
+    int64_t channel = 1;
+    while (is_taken[channel]) channel++;
+    channels[cell] = channel <= channel_count ? channel : 0;
+    free(is_taken);
+  }
+
+  return true;
+}

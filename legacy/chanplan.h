@@ -19,4 +19,10 @@ typedef void cp_pair_handler(void *context, struct cp_pair pair);
 bool cp_interference(struct cp_reading *readings, size_t reading_count, size_t cell_count,
                      cp_pair_handler *found, void *context);
 
+// Gives each cell, in list order, the lowest channel from 1 to `channel_count` that's clear of the
+// cells before it, or 0 if there's none. What the cells had before doesn't count. Reorders the
+// pairs. Returns false if memory runs out.
+bool cp_assign(struct cp_pair *pairs, size_t pair_count, size_t cell_count, int64_t channel_count,
+               int64_t *channels);
+
 #endif

@@ -3,3 +3,9 @@
 
 No radio has to be switched off.
 No plan retunes fewer radios.
+
+                                 This plan  Old module
+Radios retuned                           1           4
+Radios switched off temporarily          0           1
+Locked radios disturbed                  0           1
+Cells left without a channel             0           0

@@ -21,3 +21,15 @@ static PairList legacy_interfering_pairs(int64_t cell_count, ReadingList reading
   if (!cp_interference(survey, readings.size, cell_count, add_pair, &pairs)) abort();
   return pairs;
 }
+
+static IntList legacy_list_order_channels(int64_t cell_count, PairList pairs, int64_t channel_count) {
+  struct cp_pair *map = stet_allocate(pairs.size * sizeof *map);
+  for (size_t i = 0; i < pairs.size; i++) {
+    Pair pair = pairs.data[i];
+    map[i] = (struct cp_pair){.first = pair.first, .second = pair.second, .gap = pair.gap};
+  }
+
+  IntList channels = {.data = stet_allocate(cell_count * sizeof(int64_t)), .size = cell_count};
+  if (!cp_assign(map, pairs.size, cell_count, channel_count, channels.data)) abort();
+  return channels;
+}

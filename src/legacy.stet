@@ -15,4 +15,9 @@ pub port Legacy {
   interfering_pairs(cell_count: Size, readings: [Reading]) readonly -> List<Pair>
     require readings.all(reading => reading.cell < cell_count)
     guarded claim result.all(pair => pair.second < cell_count)
+
+  // Returns the old module's channel for each cell, or 0 where it ran out of channels.
+  list_order_channels(cell_count: Size, pairs: [Pair], channel_count: Int) readonly -> List<Int>
+    require pairs.all(pair => pair.second < cell_count)
+    guarded claim result.size == cell_count and result.all(channel => 0 <= channel <= channel_count)
 }

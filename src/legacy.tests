@@ -33,3 +33,31 @@ test "the map matches a comparison of every two readings" (survey: List<(Few, Fe
   expect pairs.size == expected.size
   expect expected.all((cells, gap) => pairs.any(p => (p.first, p.second) == cells and p.gap == gap))
 }
+
+test "each cell gets the lowest channel that's clear of those before it" (
+  links: List<(Few, Few, Gap)>,
+  spare_channels: Few,
+) {
+  pairs = links.filter_map(((a, b, gap)) => if a <= b {
+    Pair { first: a, second: b + 1, gap }
+  } else {
+    none
+  })
+
+  channel_count = 1 + 3 * spare_channels
+
+  var expected = List<Int>()
+  for cell in 0..5 {
+    clear = List.filled_by(channel_count, index => index + 1).filter(channel => {
+      pairs
+        .filter(pair => pair.second == cell and expected[pair.first] != 0)
+        .all(pair => (expected[pair.first] - channel).abs() >= pair.gap)
+    })
+
+    expected.push(clear.first() else 0)
+  }
+
+  expect Legacy.list_order_channels(5, pairs, channel_count) == expected
+}
+
+test "no cells need no channels" { expect Legacy.list_order_channels(0, [], 1).is_empty() }

@@ -54,12 +54,14 @@ fn load_site(options: Options) -> Site {
 
 fn run(options: Options) {
   site = load_site(options)
+  old_plan = Legacy.list_order_channels(site.cells.size, site.pairs, site.channel_count)
+    .map(channel => Channel.of(channel))
   plan = planner.plan(site, options.effort * planner.usual_effort) catch reason {
     trouble: Trouble = if reason is :gave_up { :gave_up } else { :no_plan }
     fail Failure { trouble, message: report.no_plan_text(site, reason) }
   }
 
-  text = report.plan_text(site, plan)
+  text = report.plan_text(site, plan, old_plan)
   io.with_stdout(add => add(text)) catch e {
     fail Failure { trouble: :lost_output, message: "the output is incomplete: {e.text()}" }
   }

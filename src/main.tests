@@ -40,8 +40,29 @@ test "a radio that has to be switched off is named" with scenarios {
       Switched off temporarily: a
       No plan retunes fewer radios.
 
+                                       This plan  Old module
+      Radios retuned                           2           2
+      Radios switched off temporarily          1           1
+      Locked radios disturbed                  0           0
+      Cells left without a channel             0           0
+
       """,
   }
+}
+
+test "the comparison shows where the old module breaks a lock or runs out" with scenarios {
+  expect retune("b,2,yes\nc,1,\na,1,\nnew,,\nd,2,", "--channels 2").stdout.ends_with("""
+                                     This plan  Old module
+    Radios retuned                           0           2
+    Radios switched off temporarily          0           1
+    Locked radios disturbed                  0           1
+    Cells left without a channel             0           1
+
+    """)
+}
+
+test "an empty network has nothing to do" with scenarios {
+  expect retune("", "--channels 1", "spot,cell,dbm").stdout.starts_with("Nothing has to change.\n")
 }
 
 test "a plan that's already right is left alone" with scenarios {

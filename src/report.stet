@@ -1,9 +1,12 @@
 // Words a plan for the person who will carry it out.
+import unicode
+import ./disruption
+import ./order
 import ./planner { NoPlan, Plan }
 import ./safety { Step }
 import ./site { Cell, Channel, Site }
 
-pub fn plan_text(site: Site, plan: Plan) -> Text {
+pub fn plan_text(site: Site, plan: Plan, old_plan: [Channel?]) -> Text {
   proved require safety.keeps_the_rules(site, plan.steps)
 
   names = switched_off(plan.steps).map(cell => site.cells[cell].name)
@@ -13,7 +16,22 @@ pub fn plan_text(site: Site, plan: Plan) -> Text {
     "Switched off temporarily: {names.join(", ")}"
   }
 
-  "{steps_text(site, plan.steps)}\n{outages}\nNo plan retunes fewer radios.\n"
+  totals = comparison(site, plan.steps, order.working_order(site, old_plan))
+  "{steps_text(site, plan.steps)}\n{outages}\nNo plan retunes fewer radios.\n\n{totals}"
+}
+
+fn comparison(site: Site, steps: [Step], old_steps: [Step]) -> Text {
+  ours = disruption.measure(site, steps)
+  theirs = disruption.measure(site, old_steps)
+  rows: List<List<Text>> = [
+    ["", "This plan", "Old module"],
+    ["Radios retuned", "{ours.retuned}", "{theirs.retuned}"],
+    ["Radios switched off temporarily", "{ours.switched_off}", "{theirs.switched_off}"],
+    ["Locked radios disturbed", "{ours.locks_broken}", "{theirs.locks_broken}"],
+    ["Cells left without a channel", "{ours.stranded}", "{theirs.stranded}"],
+  ]
+
+  unicode.format_table(rows, [:left, :right, :right])
 }
 
 fn switched_off(steps: [Step]) -> List<Size> {
