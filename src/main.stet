@@ -10,14 +10,14 @@ import ./planner { NoPlan }
 import ./report
 import ./site { Channel, Site }
 
-type Effort = Int where 1 <= it <= 1_000_000
+type Factor = Int where 1 <= it <= 1_000_000
 
 // Fits new radio cells into a channel plan, retuning few radios.
 data Options {
   cells: cli.File,     // CSV with the columns cell, channel (blank if it's new) and locked
   survey: cli.File,    // CSV with the columns spot, cell and dbm
   channels: Channel,   // the band is the channels from 1 to N
-  effort: Effort = 1,  // search up to N times as long
+  effort: Factor = 1,  // search up to N times as long
 }
 
 Options is cli.Cli {
@@ -56,7 +56,7 @@ fn run(options: Options) {
   site = load_site(options)
   old_plan = Legacy.list_order_channels(site.cells.size, site.pairs, site.channel_count)
     .map(channel => Channel.of(channel))
-  plan = planner.plan(site, options.effort * planner.usual_effort) catch reason {
+  plan = planner.plan(site, planner.usual_effort.times(options.effort)) catch reason {
     trouble: Trouble = if reason is :gave_up { :gave_up } else { :no_plan }
     fail Failure { trouble, message: report.no_plan_text(site, reason) }
   }

@@ -13,10 +13,21 @@ pub data Plan {
 
 pub type NoPlan = locked_clash(Pair) | impossible | gave_up
 
-// About a second's worth of searching, in the unit of `Board.work_of_offers`.
-pub const usual_effort = 200_000_000
+// How long a search may take, in the unit of `Board.work_of_offers`. It's counted and not timed, so
+// that the same input always gives the same plan.
+pub data Effort {
+  overall: Int,  // For a search that runs once.
+  local: Int,    // For each of the many searches around a few cells.
+}
 
-pub fn plan(site: Site, effort: Int) -> Plan {
+// About a second, and a hundredth of one.
+pub const usual_effort = Effort { overall: 200_000_000, local: 2_000_000 }
+
+pub fn Effort.times(self, factor: Int) -> Effort {
+  Effort { overall: @overall * factor, local: @local * factor }
+}
+
+pub fn plan(site: Site, effort: Effort) -> Plan {
   claim if succeeds { safety.keeps_the_rules(site, result.steps) }
 
   (board, fewest_possible) = search(site, effort)
@@ -37,14 +48,32 @@ fn locked_clash(site: Site) -> Pair? {
 }
 
 // Returns a full board, and the fewest retunings that any could have.
-fn search(site: Site, effort: Int) -> (Board, Int) {
+fn search(site: Site, effort: Effort) -> (Board, Int) {
   if locked_clash(site) is some(pair) { fail NoPlan.locked_clash(pair) }
 
   var board = Board.new(site)
   lifted = board.send_home(site.cells_where(cell => not site.cells[cell].is_locked))
-  match outward.fit(edit board, lifted, effort) {
+  match outward.fit(edit board, lifted, effort.overall) {
     :fitted => (board, board.retuned)
     :impossible => fail NoPlan.impossible
-    :needs_at_least(_) => fail NoPlan.gave_up
+    :needs_at_least(fewest_possible) => {
+      if not fit_one_by_one(edit board, lifted, effort.local).is_empty() { fail NoPlan.gave_up }
+      (board, fewest_possible)
+    }
   }
+}
+
+// Searching for many cells at once multiplies their choices, while this only adds them. A later
+// search may move an earlier cell again. Returns the cells that it couldn't fit.
+fn fit_one_by_one(edit board: Board, cells: [Size], effort: Int) -> List<Size> {
+  var left = List<Size>()
+  for cell in cells {
+    match outward.fit(edit board, [cell], effort) {
+      :fitted => {}
+      :impossible => fail NoPlan.impossible
+      :needs_at_least(_) => left.push(cell)
+    }
+  }
+
+  left
 }

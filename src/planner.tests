@@ -81,3 +81,36 @@ test "bands wider than the search looks at still get the smallest plan" {
     expect retuned_by(site, plan(site, usual_effort).steps) == fewest
   }
 }
+
+test "many new cells in separate halls each cost one retuning" {
+  var cells = List<site.Cell>(), pairs = List<(Size, Size, legacy.Gap)>()
+  for _ in 0..200 {
+    hub = cells.size
+    cells.extend([new_cell(), live(1), live(2), live(3)])
+    for spoke in 1..=3 { pairs.push((hub, hub + spoke, 1)) }
+  }
+
+  halls = site_of(3, cells, pairs)
+  found = plan(halls, Effort { overall: 100_000, local: 1_000 })
+  expect retuned_by(halls, found.steps) == 200 and found.fewest_possible <= 200
+}
+
+// Little effort sends small sites down the paths that only large ones would take.
+test "a search that's cut short never claims more than it knows" {
+  var rng = random.new(4), unproved = 0
+  for _ in 0..1_500 {
+    site = random_site(edit rng, rng.between(4, 7), rng.between(2, 5))
+    fewest = fewest_retunings(site)
+    effort = Effort { overall: rng.between(1, 400), local: rng.between(1, 400) }
+    found = plan(site, effort) catch reason {
+      expect reason is :gave_up or fewest is none
+      continue
+    }
+
+    retuned = retuned_by(site, found.steps)
+    expect fewest is some(best) and found.fewest_possible <= best <= retuned
+    if found.fewest_possible < retuned { unproved += 1 }
+  }
+
+  expect unproved > 0
+}

@@ -1,6 +1,6 @@
 // Words a plan for the person who will carry it out.
 import unicode
-import ./disruption
+import ./disruption { Disruption }
 import ./order
 import ./planner { NoPlan, Plan }
 import ./safety { Step }
@@ -16,13 +16,18 @@ pub fn plan_text(site: Site, plan: Plan, old_plan: [Channel?]) -> Text {
     "Switched off temporarily: {names.join(", ")}"
   }
 
-  totals = comparison(site, plan.steps, order.working_order(site, old_plan))
-  "{steps_text(site, plan.steps)}\n{outages}\nNo plan retunes fewer radios.\n\n{totals}"
+  ours = disruption.measure(site, plan.steps)
+  theirs = disruption.measure(site, order.working_order(site, old_plan))
+  size = size_verdict(ours.retuned, plan.fewest_possible)
+  "{steps_text(site, plan.steps)}\n{outages}\n{size}\n\n{comparison(ours, theirs)}"
 }
 
-fn comparison(site: Site, steps: [Step], old_steps: [Step]) -> Text {
-  ours = disruption.measure(site, steps)
-  theirs = disruption.measure(site, old_steps)
+fn size_verdict(retuned: Size, fewest_possible: Int) -> Text {
+  if retuned == fewest_possible { return "No plan retunes fewer radios." }
+  "A plan that retunes fewer radios may exist, but none retunes fewer than {fewest_possible}."
+}
+
+fn comparison(ours: Disruption, theirs: Disruption) -> Text {
   rows: List<List<Text>> = [
     ["", "This plan", "Old module"],
     ["Radios retuned", "{ours.retuned}", "{theirs.retuned}"],
