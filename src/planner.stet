@@ -1,5 +1,6 @@
 // Chooses the final plan and its steps. The searches only propose, and safety.is_safe decides.
 import ./board { Board }
+import ./jostle
 import ./legacy { Pair }
 import ./order
 import ./outward
@@ -57,7 +58,8 @@ fn search(site: Site, effort: Effort) -> (Board, Int) {
     :fitted => (board, board.retuned)
     :impossible => fail NoPlan.impossible
     :needs_at_least(fewest_possible) => {
-      if not fit_one_by_one(edit board, lifted, effort.local).is_empty() { fail NoPlan.gave_up }
+      left = fit_one_by_one(edit board, lifted, effort.local)
+      if not jostle.fit(edit board, left, effort.overall) { fail NoPlan.gave_up }
       (board, fewest_possible)
     }
   }

@@ -114,3 +114,29 @@ test "a search that's cut short never claims more than it knows" {
 
   expect unproved > 0
 }
+
+// Two channels alternate along a line, and the two sides of the new cell are out of step. The short
+// side ends in a lock, so every radio on the long side has to move.
+test "a chain that's too long for the outward search is still found" {
+  cells = [locked(1), live(2), new_cell()] + List.filled_by(5_000, at => live(1 + at % 2))
+  line = site_of(2, cells, List.filled_by(cells.size - 1, at => (Size(at), Size(at + 1), 1)))
+  found = plan(line, Effort { overall: 1_000_000, local: 1_000 })
+  expect retuned_by(line, found.steps) == 5_000
+}
+
+test "jostling alone finds a plan for each small site that has one" {
+  var rng = random.new(5)
+  for _ in 0..500 {
+    site = random_site(edit rng, 7, rng.between(2, 5))
+    if fewest_retunings(site) is none { continue }
+    var board = Board.new(site)
+    lifted = board.send_home(site.cells_where(cell => not site.cells[cell].is_locked))
+    expect jostle.fit(edit board, lifted, 100_000) and all_plans(site).has(board.channels)
+  }
+}
+
+test "running out of effort isn't taken to mean that there's no plan" {
+  triangle = site_of(2, [live(1), live(2), new_cell()], [(0, 1, 1), (0, 2, 1), (1, 2, 1)])
+  expect plan(triangle, Effort { overall: 1, local: 1 }) fails :gave_up
+  expect plan(triangle, usual_effort) fails :impossible
+}
