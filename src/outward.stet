@@ -10,7 +10,7 @@ import ./board { Board, Offer }
 pub type Outcome =
   | fitted
   | impossible
-  | needs_at_least(Int)  // It ran out of effort, having ruled out any fewer retunings.
+  | needs_at_least(Int)  // It reached a limit, having ruled out any fewer retunings.
 
 // `is_paid` says that the cell's retuning has been counted already.
 data Lifted { cell: Size, is_paid: Bool }
@@ -26,11 +26,12 @@ type Branch = fitted | dead_end | out_of_effort
 // This keeps the recursion within the stack. Going deeper counts as running out of effort.
 const max_depth = 2_000
 
-pub fn fit(edit board: Board, cells: [Size], effort: Int) -> Outcome {
+// Adds at most `most` retunings to those on the board.
+pub fn fit(edit board: Board, cells: [Size], effort: Int, most: Int = Int.max_value()) -> Outcome {
   var search = Search { effort, is_pinned: List.filled(board.channels.size, false) }
   lifted = cells.map(cell => Lifted { cell, is_paid: false })
   var allowance = 0
-  loop {
+  while allowance <= most {
     search.was_cut_off = false
     match search.place_all(edit board, lifted, allowance, 0) {
       :fitted => return :fitted
@@ -40,6 +41,8 @@ pub fn fit(edit board: Board, cells: [Size], effort: Int) -> Outcome {
 
     allowance += 1
   }
+
+  :needs_at_least(allowance)
 }
 
 fn Search.place_all(

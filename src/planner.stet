@@ -6,6 +6,7 @@ import ./order
 import ./outward
 import ./safety { Step }
 import ./site { Site }
+import ./trim
 
 pub data Plan {
   steps: List<Step>,
@@ -60,6 +61,7 @@ fn search(site: Site, effort: Effort) -> (Board, Int) {
     :needs_at_least(fewest_possible) => {
       left = fit_one_by_one(edit board, lifted, effort.local)
       if not jostle.fit(edit board, left, effort.overall) { fail NoPlan.gave_up }
+      trim.trim(edit board, effort.local)
       (board, fewest_possible)
     }
   }

@@ -1,0 +1,45 @@
+// Takes needless retunings out of a finished plan, by searching again for a few cells at a time.
+import ./board { Board }
+import ./outward
+
+// Small groups come first, since they're quick to search and make the larger ones smaller.
+const group_sizes = [1, 3, 6, 12, 24]
+
+pub fn trim(edit board: Board, effort: Int) {
+  for size in group_sizes {
+    for cell in 0..board.channels.size {
+      if board.is_retuning(cell, board.channels[cell]) {
+        refit(edit board, changed_near(board, cell, size), effort)
+      }
+    }
+  }
+}
+
+// The nearest new or retuned cells that are linked to `start` through each other, and it too.
+fn changed_near(board: Board, start: Size, size: Int) -> List<Size> {
+  var group: List<Size> = [start], next = 0
+  while next < group.size < size {
+    for rival in board.site.rivals[group[next]] {
+      is_changed = board.channels[rival.cell] != board.home(rival.cell)
+      if is_changed and group.size < size { group.push_unique(rival.cell) }
+    }
+
+    next += 1
+  }
+
+  group
+}
+
+// Undoes the group's changes and searches again, but keeps them unless that finds fewer.
+fn refit(edit board: Board, group: [Size], effort: Int) {
+  before = group.map(cell => board.channels[cell])
+  retuned_before = board.retuned
+  for cell in group { board.set(cell, none) }
+
+  lifted = board.send_home(group)
+  if outward.fit(edit board, lifted, effort, most: retuned_before - board.retuned - 1) is :fitted {
+    return
+  }
+
+  for index, cell in group { board.set(cell, before[index]) }
+}
