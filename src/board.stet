@@ -17,6 +17,19 @@ pub fn Board.new(site: Site) -> Board {
   Board { site, channels: site.cells.map(cell => if cell.is_locked { cell.channel } else { none }) }
 }
 
+// Returns none if the plan leaves a cell out, moves a locked radio or has a clash.
+pub fn Board.of_plan(site: Site, plan: [Channel?]) -> Board? {
+  var board = Board.new(site)
+  for index, cell in site.cells {
+    channel = try plan[index]
+    if cell.is_locked and cell.channel != channel { return none }
+    if channel > site.channel_count or not site.is_clear(index, channel, plan) { return none }
+    board.set(index, channel)
+  }
+
+  board
+}
+
 pub fn Board.home(self, cell: Size) -> Channel? { @site.cells[cell].channel }
 
 // Whether having this channel counts as a retuning, which it never does for a new cell.

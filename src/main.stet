@@ -56,7 +56,7 @@ fn run(options: Options) {
   site = load_site(options)
   old_plan = Legacy.list_order_channels(site.cells.size, site.pairs, site.channel_count)
     .map(channel => Channel.of(channel))
-  plan = planner.plan(site, planner.usual_effort.times(options.effort)) catch reason {
+  plan = planner.plan(site, old_plan, planner.usual_effort.times(options.effort)) catch reason {
     trouble: Trouble = if reason is :gave_up { :gave_up } else { :no_plan }
     fail Failure { trouble, message: report.no_plan_text(site, reason) }
   }

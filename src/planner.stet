@@ -5,7 +5,7 @@ import ./legacy { Pair }
 import ./order
 import ./outward
 import ./safety { Step }
-import ./site { Site }
+import ./site { Channel, Site }
 import ./trim
 
 pub data Plan {
@@ -29,10 +29,12 @@ pub fn Effort.times(self, factor: Int) -> Effort {
   Effort { overall: @overall * factor, local: @local * factor }
 }
 
-pub fn plan(site: Site, effort: Effort) -> Plan {
+// `old_plan` is the old module's answer, which is built on if it's usable and nothing better is
+// found.
+pub fn plan(site: Site, old_plan: [Channel?], effort: Effort) -> Plan {
   claim if succeeds { safety.keeps_the_rules(site, result.steps) }
 
-  (board, fewest_possible) = search(site, effort)
+  (board, fewest_possible) = search(site, old_plan, effort)
   steps = order.working_order(site, board.channels)
   if not safety.is_safe(site, steps) { panic("the planner's own steps failed the safety check") }
   Plan { steps, fewest_possible }
@@ -50,21 +52,28 @@ fn locked_clash(site: Site) -> Pair? {
 }
 
 // Returns a full board, and the fewest retunings that any could have.
-fn search(site: Site, effort: Effort) -> (Board, Int) {
+fn search(site: Site, old_plan: [Channel?], effort: Effort) -> (Board, Int) {
   if locked_clash(site) is some(pair) { fail NoPlan.locked_clash(pair) }
 
   var board = Board.new(site)
   lifted = board.send_home(site.cells_where(cell => not site.cells[cell].is_locked))
-  match outward.fit(edit board, lifted, effort.overall) {
-    :fitted => (board, board.retuned)
+  fewest_possible = match outward.fit(edit board, lifted, effort.overall) {
+    :fitted => return (board, board.retuned)
     :impossible => fail NoPlan.impossible
-    :needs_at_least(fewest_possible) => {
-      left = fit_one_by_one(edit board, lifted, effort.local)
-      if not jostle.fit(edit board, left, effort.overall) { fail NoPlan.gave_up }
-      trim.trim(edit board, effort.local)
-      (board, fewest_possible)
-    }
+    :needs_at_least(count) => count
   }
+
+  left = fit_one_by_one(edit board, lifted, effort.local)
+  is_full = jostle.fit(edit board, left, effort.overall)
+  if Board.of_plan(site, old_plan) is some(usable)
+      and (not is_full or usable.retuned < board.retuned) {
+    board = usable
+  } else if not is_full {
+    fail NoPlan.gave_up
+  }
+
+  trim.trim(edit board, effort.local)
+  (board, fewest_possible)
 }
 
 // Searching for many cells at once multiplies their choices, while this only adds them. A later

@@ -1,6 +1,9 @@
 import random
 import ./samples { all_plans, live, locked, new_cell, random_site, site_of, tune }
 
+// Plans with no help from the old module.
+fn plan_alone(site: Site, effort: Effort) -> Plan { plan(site, site.cells.map(_ => none), effort) }
+
 fn retuned_by(site: Site, steps: [Step]) -> Int {
   Set.of(steps.map(step => step.cell)).count(cell => site.cells[cell].channel is not none)
 }
@@ -21,26 +24,26 @@ fn fewest_retunings(site: Site) -> Int? {
 
 test "a new cell takes a clear channel if there is one" {
   site = site_of(3, [live(1), new_cell(), live(3)], [(0, 1, 1), (1, 2, 1)])
-  expect plan(site, usual_effort) == Plan { steps: [tune(1, 2)], fewest_possible: 0 }
+  expect plan_alone(site, usual_effort) == Plan { steps: [tune(1, 2)], fewest_possible: 0 }
 }
 
 test "the search goes further out when a locked radio closes the short way" {
   pairs: List<(Size, Size, legacy.Gap)> = [(0, 1, 1), (0, 2, 1), (2, 3, 1)]
   free = site_of(2, [new_cell(), live(1), live(2), live(1)], pairs)
-  expect plan(free, usual_effort).steps == [tune(1, 2), tune(0, 1)]
+  expect plan_alone(free, usual_effort).steps == [tune(1, 2), tune(0, 1)]
 
   held = site_of(2, [new_cell(), locked(1), live(2), live(1)], pairs)
-  expect retuned_by(held, plan(held, usual_effort).steps) == 2
+  expect retuned_by(held, plan_alone(held, usual_effort).steps) == 2
 }
 
 test "a clash among live radios is mended by moving the one that's in every clash" {
   site = site_of(2, [live(1), live(1), live(1)], [(0, 1, 1), (0, 2, 1)])
-  expect plan(site, usual_effort).steps == [tune(0, 2)]
+  expect plan_alone(site, usual_effort).steps == [tune(0, 2)]
 }
 
 test "locked radios that clash are named" {
   site = site_of(9, [live(1), locked(4), locked(5)], [(0, 1, 1), (1, 2, 2)])
-  expect plan(site, usual_effort) fails :locked_clash(Pair { first: 1, second: 2, gap: 2 })
+  expect plan_alone(site, usual_effort) fails :locked_clash(Pair { first: 1, second: 2, gap: 2 })
 }
 
 test "a huge band is no harder, and radios may stay at its top" {
@@ -50,10 +53,10 @@ test "a huge band is no harder, and radios may stay at its top" {
     [live(top), live(top), live(top - 2), new_cell()],
     [(0, 1, 1), (0, 2, 3), (0, 3, 3)],
   )
-  expect retuned_by(site, plan(site, usual_effort).steps) == 1
+  expect retuned_by(site, plan_alone(site, usual_effort).steps) == 1
 
   held = site_of(top, [live(top), live(top), locked(top - 1)], [(0, 1, 1), (0, 2, 2)])
-  expect plan(held, usual_effort).steps == [tune(0, 1)]
+  expect plan_alone(held, usual_effort).steps == [tune(0, 1)]
 }
 
 test "small sites get the smallest plan, and are refused only if there's none" {
@@ -63,9 +66,9 @@ test "small sites get the smallest plan, and are refused only if there's none" {
     fewest = fewest_retunings(site)
     seen.add(fewest)
     if fewest is none {
-      expect plan(site, usual_effort) fails :impossible | :locked_clash(_)
+      expect plan_alone(site, usual_effort) fails :impossible | :locked_clash(_)
     } else {
-      found = plan(site, usual_effort)
+      found = plan_alone(site, usual_effort)
       expect retuned_by(site, found.steps) == fewest and found.fewest_possible == fewest
     }
   }
@@ -78,7 +81,7 @@ test "bands wider than the search looks at still get the smallest plan" {
   for _ in 0..100 {
     site = random_site(edit rng, 3, 14)
     fewest = fewest_retunings(site) else continue
-    expect retuned_by(site, plan(site, usual_effort).steps) == fewest
+    expect retuned_by(site, plan_alone(site, usual_effort).steps) == fewest
   }
 }
 
@@ -91,7 +94,7 @@ test "many new cells in separate halls each cost one retuning" {
   }
 
   halls = site_of(3, cells, pairs)
-  found = plan(halls, Effort { overall: 100_000, local: 1_000 })
+  found = plan_alone(halls, Effort { overall: 100_000, local: 1_000 })
   expect retuned_by(halls, found.steps) == 200 and found.fewest_possible <= 200
 }
 
@@ -102,7 +105,7 @@ test "a search that's cut short never claims more than it knows" {
     site = random_site(edit rng, rng.between(4, 7), rng.between(2, 5))
     fewest = fewest_retunings(site)
     effort = Effort { overall: rng.between(1, 400), local: rng.between(1, 400) }
-    found = plan(site, effort) catch reason {
+    found = plan_alone(site, effort) catch reason {
       expect reason is :gave_up or fewest is none
       continue
     }
@@ -120,7 +123,7 @@ test "a search that's cut short never claims more than it knows" {
 test "a chain that's too long for the outward search is still found" {
   cells = [locked(1), live(2), new_cell()] + List.filled_by(5_000, at => live(1 + at % 2))
   line = site_of(2, cells, List.filled_by(cells.size - 1, at => (Size(at), Size(at + 1), 1)))
-  found = plan(line, Effort { overall: 1_000_000, local: 1_000 })
+  found = plan_alone(line, Effort { overall: 1_000_000, local: 1_000 })
   expect retuned_by(line, found.steps) == 5_000
 }
 
@@ -137,6 +140,27 @@ test "jostling alone finds a plan for each small site that has one" {
 
 test "running out of effort isn't taken to mean that there's no plan" {
   triangle = site_of(2, [live(1), live(2), new_cell()], [(0, 1, 1), (0, 2, 1), (1, 2, 1)])
-  expect plan(triangle, Effort { overall: 1, local: 1 }) fails :gave_up
-  expect plan(triangle, usual_effort) fails :impossible
+  expect plan_alone(triangle, Effort { overall: 1, local: 1 }) fails :gave_up
+  expect plan_alone(triangle, usual_effort) fails :impossible
+}
+
+test "however little effort there is, the plan is no worse than a usable old one" {
+  var rng = random.new(7), usable_count = 0
+  for _ in 0..1_500 {
+    site = random_site(edit rng, 6, rng.between(3, 5))
+    old_plan = legacy.Legacy.list_order_channels(6, site.pairs, site.channel_count)
+      .map(channel => Channel.of(channel))
+    is_usable = all_plans(site).has(old_plan)
+    effort = Effort { overall: rng.between(0, 200), local: rng.between(0, 50) }
+    found = plan(site, old_plan, effort) catch _ {
+      expect not is_usable
+      continue
+    }
+
+    if not is_usable { continue }
+    usable_count += 1
+    expect retuned_by(site, found.steps) <= retuned_by(site, order.working_order(site, old_plan))
+  }
+
+  expect usable_count > 100
 }
