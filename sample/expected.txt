@@ -6,6 +6,7 @@ No plan retunes fewer radios.
 
                                  This plan  Old module
 Radios retuned                           1           4
-Radios switched off temporarily          0           1
+Radios retuned twice                     0           1
+Radios switched off temporarily          0           0
 Locked radios disturbed                  0           1
 Cells left without a channel             0           0

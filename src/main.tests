@@ -32,7 +32,7 @@ fn refusal(exit_code: u8, message: Str) -> CommandResult {
 test "a radio that has to be switched off is named" with scenarios {
   expect retune("new,,\na,1,\nb,2,\nc,2,\nd,1,yes", "--channels 2") == CommandResult {
     stdout: """
-      1. Switch off a
+      1. Switch off a (temporarily)
       2. Retune b from channel 2 to 1
       3. Switch a back on, on channel 2
       4. Switch on new cell new on channel 1
@@ -42,6 +42,7 @@ test "a radio that has to be switched off is named" with scenarios {
 
                                        This plan  Old module
       Radios retuned                           2           2
+      Radios retuned twice                     0           0
       Radios switched off temporarily          1           1
       Locked radios disturbed                  0           0
       Cells left without a channel             0           0
@@ -54,6 +55,7 @@ test "the comparison shows where the old module breaks a lock or runs out" with 
   expect retune("b,2,yes\nc,1,\na,1,\nnew,,\nd,2,", "--channels 2").stdout.ends_with("""
                                      This plan  Old module
     Radios retuned                           0           2
+    Radios retuned twice                     0           0
     Radios switched off temporarily          0           1
     Locked radios disturbed                  0           1
     Cells left without a channel             0           1

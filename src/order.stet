@@ -56,7 +56,7 @@ fn Work.take_step(edit self, cell: Size, channel: Channel?) {
     edit count = @blockers.get(waiter) else panic("only a radio that's yet to move is held up")
     count -= 1
 
-    // A radio that was set aside goes first, to keep its outage short.
+    // A radio that was switched off goes first, to keep its outage short.
     if count > 0 { continue }
     if @live[waiter] is none { @ready.push_front(waiter) } else { @ready.push_back(waiter) }
   }
@@ -86,8 +86,27 @@ fn Work.ring_ahead_of(self, start: Size) -> List<Size> {
   copy visited[(visited.find(cell) else panic("the path came back to this radio"))..]
 }
 
-// Switches off the radio that holds up the most others, as it's likely to be in the most rings.
+// Moves one radio of the ring to a spare channel, or switches one off if none of them has any. The
+// one that holds up the most others is likely to be in the most rings.
 fn Work.break_ring(edit self, ring: [Size]) {
-  cell = ring.max_by(member => @held_up_by(member).size) else panic("a ring isn't empty")
-  @take_step(cell, none)
+  candidates = ring.sorted_by(cell => -@held_up_by(cell).size)
+  for cell in candidates {
+    if @spare_channel(cell) is some(channel) { return @take_step(cell, channel) }
+  }
+
+  @take_step(candidates[0], none)
+}
+
+// A channel that's clear now, and that no rival is moving to, so a radio there holds nobody up. New
+// cells don't count, since they come on after it has left.
+fn Work.spare_channel(self, cell: Size) -> Channel? {
+  for channel in 1..=@site.channel_count {
+    is_wanted = @site.rivals[cell].any(rival => {
+      @blockers.has(rival.cell) and rival.blocks(channel, @target)
+    })
+
+    if not is_wanted and @site.is_clear(cell, channel, @live) { return channel }
+  }
+
+  none
 }

@@ -17,6 +17,16 @@ test "one of two radios that trade channels is switched off" {
   expect working_order(site, [2, 1]) == [off(0), tune(1, 1), tune(0, 2)]
 }
 
+test "a radio waits on a spare channel in place of being switched off" {
+  site = site_of(3, [live(1), live(2), new_cell()], [(0, 1, 1), (0, 2, 1)])
+  expect working_order(site, [2, 1, 3]) == [tune(0, 3), tune(1, 1), tune(0, 2), tune(2, 3)]
+}
+
+test "any radio of the ring may be the one with a spare channel" {
+  site = site_of(3, [live(1), live(2), live(3)], [(0, 1, 1), (0, 2, 1)])
+  expect working_order(site, [2, 1, 3]) == [tune(1, 3), tune(0, 2), tune(1, 1)]
+}
+
 test "one radio is enough to break two rings that share it" {
   site = site_of(2, [live(1), live(2), live(1)], [(0, 1, 1), (1, 2, 1)])
   expect working_order(site, [2, 1, 2]) == [off(1), tune(0, 2), tune(2, 2), tune(1, 1)]

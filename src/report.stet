@@ -31,6 +31,7 @@ fn comparison(ours: Disruption, theirs: Disruption) -> Text {
   rows: List<List<Text>> = [
     ["", "This plan", "Old module"],
     ["Radios retuned", "{ours.retuned}", "{theirs.retuned}"],
+    ["Radios retuned twice", "{ours.retuned_twice}", "{theirs.retuned_twice}"],
     ["Radios switched off temporarily", "{ours.switched_off}", "{theirs.switched_off}"],
     ["Locked radios disturbed", "{ours.locks_broken}", "{theirs.locks_broken}"],
     ["Cells left without a channel", "{ours.stranded}", "{theirs.stranded}"],
@@ -50,9 +51,14 @@ fn switched_off(steps: [Step]) -> List<Size> {
 fn steps_text(site: Site, steps: [Step]) -> Text {
   if steps.is_empty() { return "Nothing has to change.\n" }
 
+  var last_steps = Map<Size, Int>()
+  for index, step in steps { last_steps[step.cell] = index }
+
   var text = "", live = site.channels()
   for index, step in steps {
-    text.add("{index + 1}. {instruction(site.cells[step.cell], live[step.cell], step.channel)}\n")
+    action = instruction(site.cells[step.cell], live[step.cell], step.channel)
+    remark = if last_steps.get(step.cell) == index { "" } else { " (temporarily)" }
+    text.add("{index + 1}. {action}{remark}\n")
     live[step.cell] = step.channel
   }
 
