@@ -74,7 +74,7 @@ test "a plan that's already right is left alone" with scenarios {
 
 test "no steps are printed if the locks leave no plan" with scenarios {
   expect retune("new,,\na,1,\nb,2,yes\nc,2,\nd,1,yes", "--channels 2")
-    == refusal(1, "there's no plan: the cells need more channels or fewer locks")
+    == refusal(1, "there's no plan: making room for new needs more channels or fewer locks")
 }
 
 test "locked radios that clash are named" with scenarios {

@@ -13,7 +13,10 @@ pub data Plan {
   fewest_possible: Int,  // No plan retunes fewer radios than this.
 }
 
-pub type NoPlan = locked_clash(Pair) | impossible | gave_up
+pub type NoPlan =
+  | locked_clash(Pair)
+  | impossible(Size?)  // With a cell that there's no room for, if one was singled out.
+  | gave_up
 
 // How long a search may take, in the unit of `Board.work_of_offers`. It's counted and not timed, so
 // that the same input always gives the same plan.
@@ -59,7 +62,10 @@ fn search(site: Site, old_plan: [Channel?], effort: Effort) -> (Board, Int) {
   lifted = board.send_home(site.cells_where(cell => not site.cells[cell].is_locked))
   fewest_possible = match outward.fit(edit board, lifted, effort.overall) {
     :fitted => return (board, board.retuned)
-    :impossible => fail NoPlan.impossible
+    :impossible => {
+      _ = fit_one_by_one(edit board, lifted, effort.local)  // This usually fails, naming a cell.
+      fail NoPlan.impossible(none)
+    }
     :needs_at_least(count) => count
   }
 
@@ -83,7 +89,7 @@ fn fit_one_by_one(edit board: Board, cells: [Size], effort: Int) -> List<Size> {
   for cell in cells {
     match outward.fit(edit board, [cell], effort) {
       :fitted => {}
-      :impossible => fail NoPlan.impossible
+      :impossible => fail NoPlan.impossible(cell)
       :needs_at_least(_) => left.push(cell)
     }
   }

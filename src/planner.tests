@@ -66,7 +66,7 @@ test "small sites get the smallest plan, and are refused only if there's none" {
     fewest = fewest_retunings(site)
     seen.add(fewest)
     if fewest is none {
-      expect plan_alone(site, usual_effort) fails :impossible | :locked_clash(_)
+      expect plan_alone(site, usual_effort) fails :impossible(_) | :locked_clash(_)
     } else {
       found = plan_alone(site, usual_effort)
       expect retuned_by(site, found.steps) == fewest and found.fewest_possible == fewest
@@ -141,7 +141,7 @@ test "jostling alone finds a plan for each small site that has one" {
 test "running out of effort isn't taken to mean that there's no plan" {
   triangle = site_of(2, [live(1), live(2), new_cell()], [(0, 1, 1), (0, 2, 1), (1, 2, 1)])
   expect plan_alone(triangle, Effort { overall: 1, local: 1 }) fails :gave_up
-  expect plan_alone(triangle, usual_effort) fails :impossible
+  expect plan_alone(triangle, usual_effort) fails :impossible(some(2))
 }
 
 test "however little effort there is, the plan is no worse than a usable old one" {
@@ -163,4 +163,10 @@ test "however little effort there is, the plan is no worse than a usable old one
   }
 
   expect usable_count > 100
+}
+
+test "the cell that there's no room for is the one that's named" {
+  site =
+    site_of(2, [new_cell(), locked(1), new_cell(), locked(2)], [(0, 1, 1), (1, 2, 1), (2, 3, 1)])
+  expect plan_alone(site, usual_effort) fails :impossible(some(2))
 }

@@ -80,7 +80,10 @@ pub fn no_plan_text(site: Site, reason: NoPlan) -> Text {
       names = "{site.cells[pair.first].name} and {site.cells[pair.second].name}"
       "there's no plan: {names} are both locked, but need to be {pair.gap.with_noun("channel")} apart"
     }
-    :impossible => "there's no plan: the cells need more channels or fewer locks"
+    :impossible(cell) => {
+      who = if cell is some(stuck) { site.cells[stuck].name } else { "every cell" }
+      "there's no plan: making room for {who} needs more channels or fewer locks"
+    }
     :gave_up => "no plan was found, though there may be one. Try a higher --effort"
   }
 }
