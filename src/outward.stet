@@ -24,7 +24,7 @@ type Search {
 type Branch = fitted | dead_end | out_of_effort
 
 // This keeps the recursion within the stack. Going deeper counts as running out of effort.
-const max_depth = 2_000
+pub const max_depth = 2_000
 
 // Adds at most `most` retunings to those on the board.
 pub fn fit(edit board: Board, cells: [Size], effort: Int, most: Int = Int.max_value()) -> Outcome {

@@ -170,3 +170,8 @@ test "the cell that there's no room for is the one that's named" {
     site_of(2, [new_cell(), locked(1), new_cell(), locked(2)], [(0, 1, 1), (1, 2, 1), (2, 3, 1)])
   expect plan_alone(site, usual_effort) fails :impossible(some(2))
 }
+
+test "more new cells than the search can go deep are all fitted" {
+  site = site_of(1, List.filled(outward.max_depth + 10, new_cell()), [])
+  expect plan_alone(site, usual_effort).steps.size == site.cells.size
+}
