@@ -20,4 +20,10 @@ pub port Legacy {
   list_order_channels(cell_count: Size, pairs: [Pair], channel_count: Int) readonly -> List<Int>
     require pairs.all(pair => pair.second < cell_count)
     guarded claim result.size == cell_count and result.all(channel => 0 <= channel <= channel_count)
+    guarded claim pairs.all(pair => is_kept_apart(pair, result))
+}
+
+fn is_kept_apart(pair: Pair, channels: [Int]) -> Bool {
+  (one, other) = (channels[pair.first], channels[pair.second])
+  one == 0 or other == 0 or (one - other).abs() >= pair.gap
 }
