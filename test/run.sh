@@ -26,5 +26,17 @@ diff "$sample/expected.txt" out
 expect_exit 2 "$PROGRAM" missing "$sample/survey.csv" --channels 5
 expect_text err 'no such file or folder'
 
+if [ -w /dev/full ]; then
+  expect_exit 3 sh -c '"$@" > /dev/full' sh "$PROGRAM" "$sample/cells.csv" "$sample/survey.csv" --channels 5
+  expect_text err 'the output is incomplete'
+fi
+
+# 21 cells that all hear each other can't share 20 channels, but there are too many ways to try.
+{ echo cell,channel,locked; seq 20 | sed 's/.*/c&,&,/'; echo c21,,; } > cells.csv
+{ echo spot,cell,dbm; seq 21 | sed 's/.*/hall,c&,-75/'; } > survey.csv
+expect_exit 4 "$PROGRAM" cells.csv survey.csv --channels 20
+expect_text err 'no plan was found'
+test ! -s out
+
 expect_exit 0 "$PROGRAM" --help
 expect_text out usage
