@@ -17,3 +17,14 @@
 4. Every radio that's switched off is named, and comes back on.
 5. Few radios are retuned, and never more than in a usable plan from the old module.
 6. I'm only told that a plan is the smallest, or that there is none, when that's true.
+
+## Other rules
+- The same input and effort always give the same plan, since effort is counted and not timed.
+- A plan is chosen only by how many radios it retunes. Another of the same size might switch fewer
+  off, and where rings overlap, the number switched off isn't always the least possible.
+- New cells are switched on last.
+- If a cell is read more than once at a spot, its strongest reading counts.
+- A live radio outside the band, a locked cell with no channel, a name that's listed twice and a
+  reading of an unlisted cell are mistakes in the input. Names are case-sensitive.
+- The old module's plan is put in working order in the same way before it's counted. It's usable if
+  it gives every cell a channel and moves no locked radio.
