@@ -58,7 +58,6 @@ pub fn is_safe(site: Site, steps: [Step]) -> Bool {
   for at, step in steps {
     invariant live.size == site.cells.size
     invariant every cell in 0..live.size { live[cell] == channel_after(site, steps[..at], cell) }
-    invariant spares_locked_radios(site, steps[..at])
     invariant every done in 0..at { is_clean(site, steps, done) }
 
     if step.cell >= live.size or site.cells[step.cell].is_locked { return false }

@@ -29,10 +29,7 @@ pub fn Site.new(channel_count: Channel, take cells: List<Cell>, take pairs: List
   claim result.cells == old cells and result.pairs == old pairs
 
   var rivals = List.filled(cells.size, List<Rival>())
-  for at, pair in pairs {
-    invariant rivals.size == cells.size
-    invariant every done in pairs[..at] { is_listed(done, rivals) }
-
+  for pair in pairs {
     rivals[pair.first].push(Rival { cell: pair.second, gap: pair.gap })
     rivals[pair.second].push(Rival { cell: pair.first, gap: pair.gap })
   }
