@@ -50,6 +50,7 @@ them new, took 4 seconds and needed 655 retunings. A band with almost no room ta
 | 2 | An option or a file is wrong. |
 | 3 | The output couldn't be written. |
 | 4 | The search gave up, though a plan may exist. |
+| 5 | The old module's interference map disagrees with the survey. The pair is named. |
 
 ## What's proved
 The steps are checked on every run, and the program stops without printing them if they fail. It's

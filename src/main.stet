@@ -9,6 +9,7 @@ import ./legacy { Legacy }
 import ./planner { NoPlan }
 import ./report
 import ./site { Channel, Site }
+import ./survey
 
 type Factor = Int where 1 <= it <= 1_000_000
 
@@ -29,6 +30,7 @@ table Trouble | exit_code: u8 {
   bad_input   | 2
   lost_output | 3
   gave_up     | 4
+  wrong_map   | 5
 }
 
 type Failure { trouble: Trouble, message: Text }
@@ -49,6 +51,10 @@ fn load_site(options: Options) -> Site {
   }
 
   pairs = Legacy.interfering_pairs(cells.size, readings)
+  survey.check_map(readings, pairs) catch wrong {
+    fail Failure { trouble: :wrong_map, message: report.wrong_map_text(cells, wrong) }
+  }
+
   Site.new(options.channels, cells, pairs)
 }
 

@@ -5,6 +5,7 @@ import ./order
 import ./planner { NoPlan, Plan }
 import ./safety { Step }
 import ./site { Cell, Channel, Site }
+import ./survey { WrongMap }
 
 pub fn plan_text(site: Site, plan: Plan, old_plan: [Channel?]) -> Text {
   proved require safety.keeps_the_rules(site, plan.steps)
@@ -86,4 +87,15 @@ pub fn no_plan_text(site: Site, reason: NoPlan) -> Text {
     }
     :gave_up => "no plan was found, though there may be one. Try a higher --effort"
   }
+}
+
+pub fn wrong_map_text(cells: [Cell], wrong: WrongMap) -> Text {
+  names = "{cells[wrong.cells.0].name} and {cells[wrong.cells.1].name}"
+  fault = match wrong.fault {
+    :listed_twice => "it lists {names} twice"
+    :wrong_gap(listed, needed) =>
+      "it gives {names} a gap of {listed}, but the survey gives {needed}"
+  }
+
+  "the old module's interference map is wrong: {fault}"
 }
