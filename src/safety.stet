@@ -52,7 +52,7 @@ pub spec fn keeps_the_rules(site: Site, steps: [Step]) -> Bool {
 }
 
 pub fn is_safe(site: Site, steps: [Step]) -> Bool {
-  claim if result { keeps_the_rules(site, steps) }
+  claim result == keeps_the_rules(site, steps)
 
   var live = site.channels()
   for at, step in steps {

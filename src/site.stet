@@ -17,6 +17,22 @@ pub type Site {
 }
   claim @rivals.size == @cells.size
   claim every pair in @pairs { is_listed(pair, @rivals) }
+  // A rival that's in no pair, or is listed twice, would hide plans from the search.
+  claim every cell, listed in @rivals {
+    every rival in listed {
+      any pair in @pairs { is_view_of(pair, cell, rival) }
+    }
+  }
+  claim every listed in @rivals { listed.all_distinct(rival => rival.cell) }
+  claim every cell, listed in @rivals {
+    every rival in listed { rival.cell < @cells.size and rival.cell != cell }
+  }
+
+spec fn is_view_of(pair: Pair, cell: Int, rival: Rival) -> Bool {
+  pair.gap == rival.gap
+    and pair.first == min(cell, rival.cell)
+    and pair.second == max(cell, rival.cell)
+}
 
 spec fn is_listed(pair: Pair, rivals: [List<Rival>]) -> Bool {
   pair.second < rivals.size
@@ -25,11 +41,22 @@ spec fn is_listed(pair: Pair, rivals: [List<Rival>]) -> Bool {
 }
 
 pub fn Site.new(channel_count: Channel, take cells: List<Cell>, take pairs: List<Pair>) -> Site {
+  proved require pairs.all_distinct(pair => (pair.first, pair.second))
   claim result.channel_count == channel_count
   claim result.cells == old cells and result.pairs == old pairs
 
   var rivals = List.filled(cells.size, List<Rival>())
-  for pair in pairs {
+  for at, pair in pairs {
+    invariant rivals.size == cells.size
+    invariant every i in 0..at { is_listed(pairs[i], rivals) }
+    invariant every cell, listed in rivals {
+      every rival in listed {
+        any i in 0..at { is_view_of(pairs[i], cell, rival) }
+      }
+    }
+
+    invariant every listed in rivals { listed.all_distinct(rival => rival.cell) }
+
     rivals[pair.first].push(Rival { cell: pair.second, gap: pair.gap })
     rivals[pair.second].push(Rival { cell: pair.first, gap: pair.gap })
   }
