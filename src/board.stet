@@ -1,13 +1,17 @@
 // A plan in the making. Some cells may be lifted off it, and those that are on it never clash.
 // A radio's home is the channel that it had before the work.
 import ./legacy { widest_gap }
-import ./site { Channel, Site }
+import ./low_plans { is_in_the_way, is_low_or_home }
+import ./plans { retunings }
+import ./site { Channel, Rival, Site }
 
 pub type Board {
   pub readonly site: read Site,
   pub readonly channels: List<Channel?>,
   pub readonly retuned: Int = 0,  // How many radios on the board are away from home.
 }
+  claim @channels.size == @site.cells.size
+  claim @retuned == retunings(@site, @channels)
 
 // A channel that a cell could have, and the price of lifting the rivals that are in its way.
 pub data Offer { channel: Channel, price: Int }
@@ -73,17 +77,89 @@ pub fn Board.work_of_offers(self, cell: Size) -> Int {
   20 + @site.rivals[cell].size + @highest_needed(cell)
 }
 
+// Whether a rival that has to stay where it is blocks this channel.
+pub spec fn is_barred(
+  rivals: [Rival],
+  channels: [Channel?],
+  channel: Int,
+  toll: fn(Size) -> Size?,
+) -> Bool {
+  any rival in rivals {
+    is_in_the_way(rival, channel, channels) and toll(rival.cell) is none
+  }
+}
+
+pub spec fn total_toll(
+  rivals: [Rival],
+  channels: [Channel?],
+  channel: Int,
+  toll: fn(Size) -> Size?,
+) -> Int {
+  rivals.sum(rival => if is_in_the_way(rival, channel, channels) {
+    toll(rival.cell) else 0
+  } else {
+    0
+  })
+}
+
+spec fn Offer.is_priced(
+  self,
+  rivals: [Rival],
+  channels: [Channel?],
+  toll: fn(Size) -> Size?,
+) -> Bool {
+  if is_barred(rivals, channels, @channel, toll) { return @price == withdrawn }
+  0 <= @price == total_toll(rivals, channels, @channel, toll)
+}
+
 // `toll` gives the price of lifting a rival, or none if it has to stay where it is.
-pub fn Board.offers(self, cell: Size, toll: fn(Size) -> Int?) -> List<Offer> {
+pub fn Board.offers(self, cell: Size, toll: fn(Size) -> Size?) -> List<Offer> {
+  require cell < @channels.size
+  spec rivals = @site.rivals[cell]
+  claim every offer in result {
+    offer.price == total_toll(rivals, @channels, offer.channel, toll)
+      and not is_barred(rivals, @channels, offer.channel, toll)
+  }
+
+  claim every channel: Channel {
+    if is_low_or_home(@site, cell, channel) and not is_barred(rivals, @channels, channel, toll) {
+      any offer in result { offer.channel == channel }
+    }
+  }
+
   highest = @highest_needed(cell)
   var offers = List.filled_by(highest, index => Offer { channel: index + 1, price: 0 })
   if @home(cell) is some(home) and home > highest { offers.push(Offer { channel: home, price: 0 }) }
 
-  for rival in @site.rivals[cell] {
+  spec unpriced = offers
+  prove every channel: Channel {
+    if is_low_or_home(@site, cell, channel) {
+      offers.get(min(channel - 1, highest))?.channel == channel
+    }
+  }
+
+  for at, rival in @site.rivals[cell] {
+    invariant offers.size == unpriced.size
+    invariant every i, offer in offers {
+      offer.channel == unpriced[i].channel and offer.is_priced(rivals[..at], @channels, toll)
+    }
+
+    spec before = offers
     theirs = @channels[rival.cell] else continue
     price = toll(rival.cell)
     if theirs - rival.gap < highest {
       for channel in max(theirs - rival.gap + 1, 1)..min(theirs + rival.gap, highest + 1) {
+        invariant offers.size == before.size
+        invariant every i, offer in offers {
+          offer.channel == before[i].channel
+            and offer.price
+              == if theirs - rival.gap <= i < channel - 1 {
+                charged(before[i].price, price)
+              } else {
+                before[i].price
+              }
+        }
+
         offers[channel - 1].charge(price)
       }
     }
@@ -99,6 +175,10 @@ pub fn Board.offers(self, cell: Size, toll: fn(Size) -> Int?) -> List<Offer> {
 
 const withdrawn = -1
 
-fn Offer.charge(edit self, toll: Int?) {
+spec fn charged(price: Int, toll: Size?) -> Int {
+  if price != withdrawn and toll is some(extra) { price + extra } else { withdrawn }
+}
+
+fn Offer.charge(edit self, toll: Size?) {
   @price = if @price != withdrawn and toll is some(extra) { @price + extra } else { withdrawn }
 }
