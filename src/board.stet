@@ -16,6 +16,17 @@ pub type Board {
 // A channel that a cell could have, and the price of lifting the rivals that are in its way.
 pub data Offer { channel: Channel, price: Int }
 
+pub spec fn Board.are_lifted(self, cells: [Size]) -> Bool {
+  cells.all_distinct(cell => cell)
+    and every cell in cells { cell < @channels.size and @channels[cell] is none }
+}
+
+pub spec fn Board.has_locks_at_home(self) -> Bool {
+  every index, cell in @site.cells {
+    if cell.is_locked { @channels[index] == cell.channel }
+  }
+}
+
 // Starts with only the locked radios, which mustn't clash with each other.
 pub fn Board.new(site: Site) -> Board {
   Board { site, channels: site.cells.map(cell => if cell.is_locked { cell.channel } else { none }) }
@@ -48,8 +59,16 @@ pub fn Board.set(edit self, cell: Size, channel: Channel?) {
 
 // Puts each of these lifted cells at home if there's room, and returns those that are left.
 pub fn Board.send_home(edit self, cells: [Size]) -> List<Size> {
+  proved require @are_lifted(cells)
+  claim @are_lifted(result) and every cell in result { cells.has(cell) }
+  claim if old @has_locks_at_home() { @has_locks_at_home() }
+
   var left = List<Size>()
-  for cell in cells {
+  for at, cell in cells {
+    invariant @are_lifted(left)
+      and every i in at..cells.size { @channels[cells[i]] is none and not left.has(cells[i]) }
+    invariant if old @has_locks_at_home() { @has_locks_at_home() }
+
     if @home(cell) is some(home) and @site.is_clear(cell, home, @channels) {
       @set(cell, home)
     } else {
@@ -61,6 +80,11 @@ pub fn Board.send_home(edit self, cells: [Size]) -> List<Size> {
 }
 
 pub fn Board.in_the_way(self, cell: Size, channel: Channel) -> List<Size> {
+  claim result == @site.rivals[cell]
+    .filter(rival => is_in_the_way(rival, channel, @channels))
+    .map(rival => rival.cell)
+  claim result.all_distinct(rival => rival)
+
   @site.rivals[cell].filter_map(rival => {
     if rival.blocks(channel, @channels) { rival.cell } else { none }
   })

@@ -4,6 +4,7 @@ import ./jostle
 import ./legacy { Pair }
 import ./order
 import ./outward
+import ./plans { has_no_plan, needs_at_least }
 import ./safety { Step }
 import ./site { Channel, Site }
 import ./trim
@@ -36,6 +37,8 @@ pub fn Effort.times(self, factor: Int) -> Effort {
 // found.
 pub fn plan(site: Site, old_plan: [Channel?], effort: Effort) -> Plan {
   claim if succeeds { safety.keeps_the_rules(site, result.steps) }
+  claim if succeeds { needs_at_least(site, result.fewest_possible) }
+  claim if fails reason { reason is :gave_up or has_no_plan(site) }
 
   (board, fewest_possible) = search(site, old_plan, effort)
   steps = order.working_order(site, board.channels)
@@ -56,12 +59,15 @@ fn locked_clash(site: Site) -> Pair? {
 
 // Returns a full board, and the fewest retunings that any could have.
 fn search(site: Site, old_plan: [Channel?], effort: Effort) -> (Board, Int) {
+  claim if succeeds { needs_at_least(site, result.1) }
+  claim if fails reason { reason is :gave_up or has_no_plan(site) }
+
   if locked_clash(site) is some(pair) { fail NoPlan.locked_clash(pair) }
 
   var board = Board.new(site)
   lifted = board.send_home(site.cells_where(cell => not site.cells[cell].is_locked))
   fewest_possible = match outward.fit(edit board, lifted, effort.overall) {
-    :fitted => return (board, board.retuned)
+    :fitted(count) => return (board, count)
     :impossible => {
       _ = fit_one_by_one(edit board, lifted, effort.local)  // This usually fails, naming a cell.
       fail NoPlan.impossible(none)
@@ -85,10 +91,17 @@ fn search(site: Site, old_plan: [Channel?], effort: Effort) -> (Board, Int) {
 // Searching for many cells at once multiplies their choices, while this only adds them. A later
 // search may move an earlier cell again. Returns the cells that it couldn't fit.
 fn fit_one_by_one(edit board: Board, cells: [Size], effort: Int) -> List<Size> {
+  proved require board.are_lifted(cells) and board.has_locks_at_home()
+  proved require every cell in cells { not board.site.cells[cell].is_locked }
+  claim if fails { has_no_plan(old board.site) }
+
   var left = List<Size>()
-  for cell in cells {
+  for at, cell in cells {
+    invariant identical(board.site, old board.site) and board.has_locks_at_home()
+    invariant every i in at..cells.size { board.channels[cells[i]] is none }
+
     match outward.fit(edit board, [cell], effort) {
-      :fitted => {}
+      :fitted(_) => {}
       :impossible => fail NoPlan.impossible(cell)
       :needs_at_least(_) => left.push(cell)
     }

@@ -65,6 +65,9 @@ pub fn Site.new(channel_count: Channel, take cells: List<Cell>, take pairs: List
 }
 
 pub fn Site.cells_where(self, is_wanted: fn(Size) -> Bool) -> List<Size> {
+  claim result.all_distinct(cell => cell)
+  claim every cell in result { cell < @cells.size and is_wanted(cell) }
+
   var found = List<Size>()
   for cell in 0..@cells.size {
     if is_wanted(cell) { found.push(cell) }

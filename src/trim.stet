@@ -17,6 +17,8 @@ pub fn trim(edit board: Board, effort: Int) {
 
 // The nearest new or retuned cells that are linked to `start` through each other, and it too.
 fn changed_near(board: Board, start: Size, size: Int) -> List<Size> {
+  claim result.all_distinct(cell => cell)
+
   var group: List<Size> = [start], next = 0
   while next < group.size < size {
     for rival in board.site.rivals[group[next]] {
@@ -32,12 +34,15 @@ fn changed_near(board: Board, start: Size, size: Int) -> List<Size> {
 
 // Undoes the group's changes and searches again, but keeps them unless that finds fewer.
 fn refit(edit board: Board, group: [Size], effort: Int) {
+  proved require group.all_distinct(cell => cell)
+
   before = group.map(cell => board.channels[cell])
   retuned_before = board.retuned
   for cell in group { board.set(cell, none) }
 
   lifted = board.send_home(group)
-  if outward.fit(edit board, lifted, effort, most: retuned_before - board.retuned - 1) is :fitted {
+  if outward.fit(edit board, lifted, effort, most: retuned_before - board.retuned - 1)
+      is :fitted(_) {
     return
   }
 
