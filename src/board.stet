@@ -2,7 +2,7 @@
 // A radio's home is the channel that it had before the work.
 import ./legacy { widest_gap }
 import ./low_plans { is_in_the_way, is_low_or_home }
-import ./plans { retunings }
+import ./plans { is_plan, retunings }
 import ./site { Channel, Rival, Site }
 
 pub type Board {
@@ -34,8 +34,14 @@ pub fn Board.new(site: Site) -> Board {
 
 // Returns none if the plan leaves a cell out, moves a locked radio or has a clash.
 pub fn Board.of_plan(site: Site, plan: [Channel?]) -> Board? {
+  require plan.size == site.cells.size
+  claim (result is not none) == is_plan(site, plan)
+  claim if result is some(full) { full.retuned == retunings(site, plan) }
+
   var board = Board.new(site)
   for index, cell in site.cells {
+    invariant identical(board.site, site) and board.channels[..index] == plan[..index]
+
     channel = try plan[index]
     if cell.is_locked and cell.channel != channel { return none }
     if channel > site.channel_count or not site.is_clear(index, channel, plan) { return none }

@@ -1,5 +1,6 @@
 // Counts what a list of steps costs the factory, in radios.
-import ./safety { Step }
+import ./plans { retunings }
+import ./safety { Step, channel_after, plan_after }
 import ./site { Site }
 
 pub data Disruption {
@@ -11,17 +12,32 @@ pub data Disruption {
 }
 
 pub fn measure(site: Site, steps: [Step]) -> Disruption {
+  claim result.retuned == retunings(site, plan_after(site, steps))
+
   before = site.channels()
   var after = site.channels(), was_off = Set<Size>()
   var times_tuned = Map<Size, Int>()
-  for step in steps {
+  for at, step in steps {
+    invariant after.size == site.cells.size
+    invariant every cell in 0..after.size { after[cell] == channel_after(site, steps[..at], cell) }
+
     after[step.cell] = step.channel
     if step.channel is none { was_off.add(step.cell) } else { times_tuned.increment(step.cell) }
   }
 
+  var retuned: Size = 0
+  for cell in 0..after.size {
+    invariant retuned
+      == range_list(0, cell).count(done => plans.is_retuned(site, plan_after(site, steps), done))
+
+    if before[cell] is some(home) and after[cell] is some(channel) and channel != home {
+      retuned += 1
+    }
+  }
+
   touched = Set.of(steps.map(step => step.cell))
   Disruption {
-    retuned: touched.count(cell => before[cell] is some(a) and after[cell] is some(b) and a != b),
+    retuned,
     retuned_twice: times_tuned.count((_, times) => times > 1),
     switched_off: was_off.count(cell => after[cell] is not none),
     locks_broken: touched.count(cell => site.cells[cell].is_locked),

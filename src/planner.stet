@@ -1,10 +1,11 @@
 // Chooses the final plan and its steps. The searches only propose, and safety.is_safe decides.
 import ./board { Board }
+import ./disruption
 import ./jostle
 import ./legacy { Pair }
 import ./order
 import ./outward
-import ./plans { has_no_plan, needs_at_least }
+import ./plans { has_no_plan, is_plan, needs_at_least, retunings }
 import ./safety { Step }
 import ./site { Channel, Site }
 import ./trim
@@ -39,10 +40,18 @@ pub fn plan(site: Site, old_plan: [Channel?], effort: Effort) -> Plan {
   claim if succeeds { safety.keeps_the_rules(site, result.steps) }
   claim if succeeds { needs_at_least(site, result.fewest_possible) }
   claim if fails reason { reason is :gave_up or has_no_plan(site) }
+  claim if is_plan(site, old_plan) {
+    succeeds and retunings(site, safety.plan_after(site, result.steps)) <= retunings(site, old_plan)
+  }
 
   (board, fewest_possible) = search(site, old_plan, effort)
   steps = order.working_order(site, board.channels)
   if not safety.is_safe(site, steps) { panic("the planner's own steps failed the safety check") }
+  if Board.of_plan(site, old_plan) is some(usable)
+      and disruption.measure(site, steps).retuned > usable.retuned {
+    panic("the planner's steps retune more radios than the old module's plan")
+  }
+
   Plan { steps, fewest_possible }
 }
 
@@ -61,6 +70,7 @@ fn locked_clash(site: Site) -> Pair? {
 fn search(site: Site, old_plan: [Channel?], effort: Effort) -> (Board, Int) {
   claim if succeeds { needs_at_least(site, result.1) }
   claim if fails reason { reason is :gave_up or has_no_plan(site) }
+  claim if is_plan(site, old_plan) { succeeds }
 
   if locked_clash(site) is some(pair) { fail NoPlan.locked_clash(pair) }
 

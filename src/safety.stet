@@ -1,14 +1,19 @@
 // The rules that a list of steps has to keep, and the check that stands between the planner and the
 // user. The rules are written against the old module's pairs, and share no code with the check.
 import ./legacy { Pair }
+import ./plans { is_plan }
 import ./site { Channel, Site }
 
 // Puts one radio on a channel, or switches it off if there's none.
 pub data Step { cell: Size, channel: Channel? }
 
-spec fn channel_after(site: Site, steps: [Step], cell: Int) -> Channel? {
+pub spec fn channel_after(site: Site, steps: [Step], cell: Int) -> Channel? {
   last = steps.last() else return site.cells.get(cell)?.channel
   if last.cell == cell { last.channel } else { channel_after(site, steps[..steps.size - 1], cell) }
+}
+
+pub spec fn plan_after(site: Site, steps: [Step]) -> [Channel?] {
+  range_list(0, site.cells.size).map(cell => channel_after(site, steps, cell))
 }
 
 spec fn clashes_after(site: Site, steps: [Step], pair: Pair) -> Bool {
@@ -76,6 +81,18 @@ fn is_well_placed(site: Site, cell: Size, live: [Channel?]) -> Bool {
   live[cell] is some(channel)
     and channel <= site.channel_count
     and site.is_clear(cell, channel, live)
+}
+
+// So what's proved of every plan is true of wherever safe steps could lead.
+pub proof fn safe_steps_end_in_a_plan(site: Site, steps: [Step]) {
+  require keeps_the_rules(site, steps)
+  claim is_plan(site, plan_after(site, steps))
+
+  prove every index, cell in site.cells {
+    if cell.is_locked { channel_after(site, steps, index) == cell.channel }
+  } by {
+    locked_radios_never_change(site, steps, steps.size, index)
+  }
 }
 
 // The harm itself: two radios never start to clash, however far the work has got.
