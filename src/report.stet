@@ -3,23 +3,86 @@ import unicode
 import ./disruption { Disruption }
 import ./order
 import ./planner { NoPlan, Plan }
-import ./safety { Step }
+import ./plans { has_no_plan, needs_at_least, retunings }
+import ./safety { Step, channel_after, plan_after }
 import ./site { Cell, Channel, Site }
 import ./survey { WrongMap }
 
-pub fn plan_text(site: Site, plan: Plan, old_plan: [Channel?]) -> Text {
-  proved require safety.keeps_the_rules(site, plan.steps)
+spec fn name_of(site: Site, cell: Int) -> [u8] {
+  if site.cells.get(cell) is some(found) { found.name.bytes } else { [] }
+}
 
-  names = switched_off(plan.steps).map(cell => site.cells[cell].name)
-  outages = if names.is_empty() {
-    "No radio has to be switched off."
-  } else {
-    "Switched off temporarily: {names.join(", ")}"
+// What the reader has to do to this step's radio, given where the earlier steps left it.
+spec fn action_at(site: Site, earlier: [Step], step: Step) -> [u8] {
+  cell = site.cells.get(step.cell) else return []
+  to = step.channel else return "Switch off {cell.name}".bytes
+  if channel_after(site, earlier, step.cell) is some(from) {
+    return "Retune {cell.name} from channel {from} to {to}".bytes
   }
 
+  if cell.channel is none {
+    return "Switch on new cell {cell.name} on channel {to}".bytes
+  }
+
+  "Switch {cell.name} back on, on channel {to}".bytes
+}
+
+spec fn is_temporary(steps: [Step], at: Int) -> Bool {
+  steps.get(at) is some(step) and any later in at + 1..steps.size { steps[later].cell == step.cell }
+}
+
+spec fn line_at(site: Site, steps: [Step], at: Int) -> [u8] {
+  step = steps.get(at) else return []
+  "{at + 1}. ".bytes
+    + action_at(site, steps[..at], step)
+    + if is_temporary(steps, at) { " (temporarily)\n".bytes } else { "\n".bytes }
+}
+
+spec fn listing(site: Site, steps: [Step]) -> [u8] {
+  if steps.is_empty() { return "Nothing has to change.\n".bytes }
+  range_list(0, steps.size).flat_map(at => line_at(site, steps, at))
+}
+
+// It names the radio of each step that switches one off, and no other.
+spec fn outage_line(site: Site, steps: [Step]) -> [u8] {
+  names = steps.filter(step => step.channel is none).map(step => name_of(site, step.cell))
+  if names.is_empty() { return "No radio has to be switched off.".bytes }
+  "Switched off temporarily: ".bytes + names.join(", ")
+}
+
+spec fn is_true_verdict(site: Site, plan: Plan, line: [u8]) -> Bool {
+  if line == "No plan retunes fewer radios.".bytes {
+    return needs_at_least(site, retunings(site, plan_after(site, plan.steps)))
+  }
+
+  line
+      == "A plan that retunes fewer radios may exist, but none retunes fewer than {plan.fewest_possible}.".bytes
+    and needs_at_least(site, plan.fewest_possible)
+}
+
+// This covers all of the text above the comparison.
+pub spec fn is_report_of(site: Site, plan: Plan, text: [u8]) -> Bool {
+  any verdict: Text {
+    is_true_verdict(site, plan, verdict.bytes)
+      and (
+        listing(site, plan.steps)
+          + "\n".bytes
+          + outage_line(site, plan.steps)
+          + "\n{verdict}\n\n".bytes
+      ).is_prefix_of(text)
+  }
+}
+
+pub fn plan_text(site: Site, plan: Plan, old_plan: [Channel?]) -> Text {
+  proved require safety.keeps_the_rules(site, plan.steps)
+  proved require needs_at_least(site, plan.fewest_possible)
+  claim is_report_of(site, plan, result.bytes)
+
+  outages = outages_text(site, plan.steps)
   ours = disruption.measure(site, plan.steps)
   theirs = disruption.measure(site, order.working_order(site, old_plan))
   size = size_verdict(ours.retuned, plan.fewest_possible)
+  prove is_true_verdict(site, plan, size.bytes)
   "{steps_text(site, plan.steps)}\n{outages}\n{size}\n\n{comparison(ours, theirs)}"
 }
 
@@ -41,24 +104,40 @@ fn comparison(ours: Disruption, theirs: Disruption) -> Text {
   unicode.format_table(rows, [:left, :right, :right])
 }
 
-fn switched_off(steps: [Step]) -> List<Size> {
-  claim every step in steps {
-    if step.channel is none { result.has(step.cell) }
-  }
+fn outages_text(site: Site, steps: [Step]) -> Text {
+  claim result.bytes == outage_line(site, steps)
 
-  steps.filter(step => step.channel is none).map(step => step.cell)
+  names = steps.filter(step => step.channel is none).map(step => site.cells[step.cell].name)
+  if names.is_empty() { return "No radio has to be switched off." }
+  "Switched off temporarily: {names.join(", ")}"
 }
 
 fn steps_text(site: Site, steps: [Step]) -> Text {
+  claim result.bytes == listing(site, steps)
+
   if steps.is_empty() { return "Nothing has to change.\n" }
 
   var last_steps = Map<Size, Int>()
-  for index, step in steps { last_steps[step.cell] = index }
+  for index, step in steps {
+    invariant every at in 0..index {
+      last_steps.get(steps[at].cell) is some(last)
+        and at <= last < index
+        and steps[last].cell == steps[at].cell
+    }
+
+    last_steps[step.cell] = index
+  }
 
   var text = "", live = site.channels()
   for index, step in steps {
+    invariant text.bytes == range_list(0, index).flat_map(at => line_at(site, steps, at))
+    invariant live.size == site.cells.size
+    invariant every cell in 0..live.size { live[cell] == channel_after(site, steps[..index], cell) }
+
     action = instruction(site.cells[step.cell], live[step.cell], step.channel)
     remark = if last_steps.get(step.cell) == index { "" } else { " (temporarily)" }
+    prove action.bytes == action_at(site, steps[..index], step)
+    prove is_temporary(steps, index) == (last_steps.get(step.cell) != index)
     text.add("{index + 1}. {action}{remark}\n")
     live[step.cell] = step.channel
   }
@@ -76,6 +155,8 @@ fn instruction(cell: Cell, before: Channel?, after: Channel?) -> Text {
 }
 
 pub fn no_plan_text(site: Site, reason: NoPlan) -> Text {
+  proved require reason is :gave_up or has_no_plan(site)
+
   match reason {
     :locked_clash(pair) => {
       names = "{site.cells[pair.first].name} and {site.cells[pair.second].name}"
