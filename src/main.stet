@@ -7,7 +7,9 @@ import system
 import ./inputs
 import ./legacy { Legacy }
 import ./planner { NoPlan }
+import ./plans
 import ./report
+import ./safety
 import ./site { Channel, Site }
 import ./survey
 
@@ -42,6 +44,16 @@ fn read_text(file: cli.File) -> Text {
 }
 
 fn load_site(options: Options) -> Site {
+  // The site has the band that was asked for, the cells that were read, and the survey's own map.
+  claim if succeeds { result.channel_count == options.channels }
+  claim if succeeds {
+    any inputs.read_cells(_, _) returned listed { result.cells == listed }
+  }
+
+  claim if succeeds {
+    any inputs.read_survey(_, _) returned heard { survey.is_map_of(heard, result.pairs) }
+  }
+
   cells = inputs.read_cells(read_text(options.cells), options.channels) catch inputs.Mistake(e) {
     fail bad_input("{options.cells.text()}: {e.message}")
   }
@@ -59,6 +71,22 @@ fn load_site(options: Options) -> Site {
 }
 
 fn run(options: Options) {
+  // All that's ever printed is the true report of steps that keep the rules on the loaded site.
+  claim before print(printed) {
+    any load_site(_) returned loaded {
+      any planner.plan(_, _, _) returned found {
+        safety.keeps_the_rules(loaded, found.steps)
+          and report.is_report_of(loaded, found, printed.bytes)
+      }
+    }
+  }
+
+  claim never uses Stdout except [print]
+  claim if succeeds { print returned _ }
+  claim if fails failure and failure.trouble is :no_plan {
+    any load_site(_) returned loaded { plans.has_no_plan(loaded) }
+  }
+
   site = load_site(options)
   old_plan = Legacy.list_order_channels(site.cells.size, site.pairs, site.channel_count)
     .map(channel => Channel.of(channel))
@@ -67,7 +95,12 @@ fn run(options: Options) {
     fail Failure { trouble, message: report.no_plan_text(site, reason) }
   }
 
-  text = report.plan_text(site, plan, old_plan)
+  print(report.plan_text(site, plan, old_plan))
+}
+
+fn print(text: Str) {
+  claim if succeeds { io.printed() == text.bytes }
+
   io.with_stdout(add => add(text)) catch e {
     fail Failure { trouble: :lost_output, message: "the output is incomplete: {e.text()}" }
   }

@@ -1,8 +1,9 @@
 // The rules that a list of steps has to keep, and the check that stands between the planner and the
 // user. The rules are written against the old module's pairs, and share no code with the check.
-import ./legacy { Pair }
+import ./legacy { Pair, Reading }
 import ./plans { is_plan }
 import ./site { Channel, Site }
+import ./survey { gap_called_for, is_map_of }
 
 // Puts one radio on a channel, or switches it off if there's none.
 pub data Step { cell: Size, channel: Channel? }
@@ -108,4 +109,30 @@ pub proof fn locked_radios_never_change(site: Site, steps: [Step], done: Size, c
   claim channel_after(site, steps[..done], cell) == site.cells[cell].channel
 
   if done > 0 { locked_radios_never_change(site, steps, done - 1, cell) }
+}
+
+spec fn interfere_after(site: Site, steps: [Step], one: Reading, other: Reading) -> Bool {
+  one.cell != other.cell
+    and channel_after(site, steps, one.cell) is some(first)
+    and channel_after(site, steps, other.cell) is some(second)
+    and max(first - second, second - first) < gap_called_for(one, other)
+}
+
+// The harm as it's felt on the floor, with no map in between: two radios that are heard at one spot
+// never start to interfere there, and don't at the end.
+pub proof fn no_spot_suffers(
+  site: Site,
+  steps: [Step],
+  readings: [Reading],
+  one: Size,
+  other: Size,
+) {
+  require keeps_the_rules(site, steps), is_map_of(readings, site.pairs)
+  require one < readings.size, other < readings.size
+  claim not interfere_after(site, steps, readings[one], readings[other])
+  claim every at in 0..steps.size {
+    if interfere_after(site, steps[..at + 1], readings[one], readings[other]) {
+      interfere_after(site, steps[..at], readings[one], readings[other])
+    }
+  }
 }
