@@ -1,7 +1,8 @@
 #!/usr/bin/env python3
 """Runs the built program on made-up factories, and carries out the steps as they're printed.
 
-It works out the interference for itself, so it shares no code with the program.
+It works out the interference and the old module's plan for itself, so it shares no code with the
+program.
 """
 import collections
 import itertools
@@ -44,16 +45,66 @@ def is_clear(cell, channel, live, gaps):
     return all(abs(channel - live[other]) >= gap for other, gap in gaps[cell].items() if other in live)
 
 
+Column = collections.namedtuple("Column", "retuned twice off locked stranded")
+ROWS = Column(
+    "Radios retuned", "Radios retuned twice", "Radios switched off temporarily",
+    "Locked radios disturbed", "Cells left without a channel",
+)
+
+
+def read_columns(totals):
+    header, *lines = totals.splitlines()
+    assert header.split() == "This plan Old module".split(), header
+    labels, ours, theirs = zip(*(line.rsplit(maxsplit=2) for line in lines))
+    assert labels == ROWS, totals
+    return Column(*map(int, ours)), Column(*map(int, theirs))
+
+
+def check_old_column(printed, cells, start, locked, gaps, band):
+    plan = {}
+    for cell in cells:
+        clear = (channel for channel in range(1, band + 1) if is_clear(cell, channel, plan, gaps))
+        if channel := next(clear, None):
+            plan[cell] = channel
+
+    movers = [cell for cell in start if cell in plan and plan[cell] != start[cell]]
+    assert printed.retuned == len(movers), printed
+    assert printed.locked == sum(plan.get(cell) != start[cell] for cell in locked), printed
+    assert printed.stranded == len(cells) - len(plan), printed
+
+    # Which radios step aside is the program's choice. But one has to wherever two wait for each
+    # other, and only those that a ring holds up may.
+    waits = {
+        cell: {
+            other for other, gap in gaps[cell].items()
+            if other in start and abs(plan[cell] - start[other]) < gap
+        }
+        for cell in movers
+    }
+    paired = set()
+    for cell in movers:
+        for other in sorted(waits[cell]):
+            if cell in waits.get(other, ()) and not paired & {cell, other}:
+                paired |= {cell, other}
+    held_up = set(movers)
+    while free := {cell for cell in held_up if not waits[cell] & held_up}:
+        held_up -= free
+    assert len(paired) // 2 <= printed.twice + printed.off <= len(held_up), printed
+
+
 def carry_out(printed, cells, start, locked, gaps, band):
-    """Checks every rule against the printed text, and returns how many radios were retuned."""
+    """Checks every rule against the printed text, and returns the comparison's two columns."""
     steps, summary, totals = printed.split("\n\n")
     live, were_off = dict(start), []
+    marks, times_tuned = collections.defaultdict(list), collections.Counter()
     for number, line in enumerate(steps.splitlines(), 1):
         action = line.removeprefix(f"{number}. ").removesuffix(" (temporarily)")
+        is_marked = line.endswith(" (temporarily)")
         if found := re.fullmatch(r"Switch off (\S+)", action):
             assert found[1] not in locked, line
             del live[found[1]]
             were_off.append(found[1])
+            marks[found[1]].append(is_marked)
             continue
         if found := re.fullmatch(r"Retune (\S+) from channel (\d+) to (\d+)", action):
             assert live[found[1]] == int(found[2]), line
@@ -65,15 +116,36 @@ def carry_out(printed, cells, start, locked, gaps, band):
         cell, channel = found[1], int(found.groups()[-1])
         assert cell not in locked and 1 <= channel <= band and is_clear(cell, channel, live, gaps), line
         live[cell] = channel
+        marks[cell].append(is_marked)
+        times_tuned[cell] += 1
 
+    for cell, (*earlier, last) in marks.items():
+        assert all(earlier) and not last, f"all but the last step of {cell} should be temporary"
     assert sorted(live) == sorted(cells)
     assert all(is_clear(cell, live[cell], live, gaps) for cell in cells)
     named = "Switched off temporarily: " + ", ".join(were_off)
     assert summary.splitlines()[0] == (named if were_off else "No radio has to be switched off.")
     retuned = sum(live[cell] != channel for cell, channel in start.items())
-    assert re.search(rf"Radios retuned +{retuned} ", totals), totals
-    assert re.search(rf"switched off temporarily +{len(were_off)} ", totals), totals
-    return retuned
+    twice = sum(times > 1 for times in times_tuned.values())
+    ours, theirs = read_columns(totals)
+    assert ours == Column(retuned, twice, len(were_off), locked=0, stranded=0), totals
+    check_old_column(theirs, cells, start, locked, gaps, band)
+    return ours, theirs
+
+
+def retune(cells, start, locked, spots, band):
+    with open("cells.csv", "w") as file:
+        print("cell,channel,locked", file=file)
+        for cell in cells:
+            print(cell, start.get(cell, ""), "yes" if cell in locked else "", sep=",", file=file)
+    with open("survey.csv", "w") as file:
+        print("spot,cell,dbm", file=file)
+        for spot, heard in enumerate(spots):
+            for cell, dbm in heard.items():
+                print(spot, cell, dbm, sep=",", file=file)
+
+    command = [os.environ["PROGRAM"], "cells.csv", "survey.csv", "--channels", str(band)]
+    return subprocess.run(command, check=True, stdout=subprocess.PIPE, text=True).stdout
 
 
 def try_factory(side, band, seed):
@@ -90,24 +162,41 @@ def try_factory(side, band, seed):
             start[cell] = rng.choice(clear[:2])
     locked = {cell for cell in start if rng.random() < 0.05}
 
-    with open("cells.csv", "w") as file:
-        print("cell,channel,locked", file=file)
-        for cell in cells:
-            print(cell, start.get(cell, ""), "yes" if cell in locked else "", sep=",", file=file)
-    with open("survey.csv", "w") as file:
-        print("spot,cell,dbm", file=file)
-        for spot, heard in enumerate(spots):
-            for cell, dbm in heard.items():
-                print(spot, cell, dbm, sep=",", file=file)
-
-    command = [os.environ["PROGRAM"], "cells.csv", "survey.csv", "--channels", str(band)]
-    printed = subprocess.run(command, check=True, stdout=subprocess.PIPE, text=True).stdout
-    retuned = carry_out(printed, cells, start, locked, gaps, band)
+    printed = retune(cells, start, locked, spots, band)
+    ours, _ = carry_out(printed, cells, start, locked, gaps, band)
     new = len(cells) - len(start)
-    print(f"{len(cells)} cells, {new} new, {band} channels: {retuned} retuned")
-    return retuned / new
+    print(f"{len(cells)} cells, {new} new, {band} channels: {ours}")
+    return ours.retuned / new
 
 
+def try_trades(cramped, roomy):
+    """Makes halls in which a and b have to trade channels 1 and 2, in the old plan too.
+
+    One of them can wait on channel 3 in a roomy hall, but has to be switched off in a cramped one.
+    """
+    cells, start, locked, spots = [], {}, set(), []
+    for hall in range(cramped + roomy):
+        new, a, b, two, three = (f"{name}{hall}" for name in ("new", "a", "b", "two", "three"))
+        cells += [new, a, b, two, three]
+        start |= {a: 1, b: 2, two: 2, three: 3}
+        locked |= {two, three}
+        links = [(new, a), (a, b), (new, two), (new, three), (two, three)]
+        if hall < cramped:
+            links += [(a, three), (b, three)]
+        else:
+            # A second new cell takes channel 3 from them, but only at the end.
+            late = f"late{hall}"
+            cells.append(late)
+            links += [(late, other) for other in (new, a, b, two)]
+        spots += [dict.fromkeys(link, -75) for link in links]
+
+    printed = retune(cells, start, locked, spots, 3)
+    ours, theirs = carry_out(printed, cells, start, locked, required_gaps(spots), 3)
+    expected = Column(2 * (cramped + roomy), twice=roomy, off=cramped, locked=0, stranded=0)
+    assert ours == theirs == expected, printed
+
+
+try_trades(cramped=3, roomy=2)
 assert try_factory(side=7, band=8, seed=1) <= 2
 assert try_factory(side=30, band=9, seed=2) <= 2
 assert try_factory(side=100, band=11, seed=3) <= 1.25
