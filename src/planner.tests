@@ -1,4 +1,5 @@
 import random
+import ./floors { has_plan_within, random_floor }
 import ./samples { all_plans, live, locked, new_cell, random_site, site_of, tune }
 
 // Plans with no help from the old module.
@@ -174,4 +175,48 @@ test "the cell that there's no room for is the one that's named" {
 test "more new cells than the search can go deep are all fitted" {
   site = site_of(1, List.filled(outward.max_depth + 10, new_cell()), [])
   expect plan_alone(site, usual_effort).steps.size == site.cells.size
+}
+
+test "the second solver agrees with brute force" {
+  var rng = random.new(8)
+  for _ in 0..300 {
+    site = random_site(edit rng, rng.between(0, 6), rng.between(1, 5))
+    fewest = fewest_retunings(site)
+    for most in 0..=6 {
+      expect has_plan_within(site, most) == (fewest is some(best) and best <= most)
+    }
+  }
+}
+
+const floor_effort = Effort { overall: 3_000_000, local: 30_000 }
+
+test "the verdicts on floors with 10 to 16 channels agree with a second solver" {
+  set_time_limit(40s)
+  var smallest = 0, refused = 0
+  for seed in 0..150 {
+    // With more cells, the second solver can take minutes to find that there's no plan.
+    site = random_floor(seed, 10, 16)
+    found = plan_alone(site, floor_effort) catch reason {
+      if reason is :gave_up { continue }
+      expect not has_plan_within(site, site.cells.size)
+      refused += 1
+      continue
+    }
+
+    retuned = retuned_by(site, found.steps)
+    expect has_plan_within(site, retuned) and not has_plan_within(site, found.fewest_possible - 1)
+    if retuned == found.fewest_possible { smallest += 1 }
+  }
+
+  expect smallest > 100 and refused > 30
+}
+
+// Such floors are rare, so their seeds were picked out of thousands.
+test "large plans on such floors are the smallest when they're said to be" {
+  set_time_limit(40s)
+  (seed, fewest) = each((25, 9), (1_695, 10), (1_613, 11))
+  site = random_floor(seed, 14, 22)
+  found = plan_alone(site, floor_effort)
+  expect retuned_by(site, found.steps) == fewest and found.fewest_possible == fewest
+  expect has_plan_within(site, fewest) and not has_plan_within(site, fewest - 1)
 }

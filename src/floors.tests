@@ -1,0 +1,77 @@
+// Crowded floors of an ordinary size, and a second way to solve them. It shares nothing with the
+// search, or with the claims' idea of a plan.
+import random
+import ./legacy { Gap }
+import ./samples { live, locked, new_cell, site_of }
+import ./site { Cell, Channel, Site }
+
+// The cells stand along a hall, and nearer ones need wider gaps. Those that find no clear channel
+// are the new ones, so each needs room made for it.
+pub fn random_floor(seed: Int, min_cells: Size, max_cells: Size) -> Site {
+  var rng = random.new(seed)
+  (cell_count, channel_count) = (rng.between(min_cells, max_cells), rng.between(10, 16))
+  length = 70 * cell_count / channel_count
+  places = List.filled_by(cell_count, _ => (rng.below(length), rng.below(30)))
+  var cells = List<Cell>(), pairs = List<(Size, Size, Gap)>()
+  for cell, (x, y) in places {
+    var clear = List.filled_by(channel_count, index => index + 1)
+    for earlier, (its_x, its_y) in places[..cell] {
+      distance = (x - its_x).abs() + (y - its_y).abs()
+      gap = Gap.of([16, 24, 30].count(reach => distance <= reach)) else continue
+      pairs.push((earlier, cell, gap))
+      if cells[earlier].channel is some(theirs) {
+        clear.retain(channel => (channel - theirs).abs() >= gap)
+      }
+    }
+
+    cells.push(match rng.choice(clear) {
+      none => new_cell()
+      some(channel) => if rng.below(8) == 0 { locked(channel) } else { live(channel) }
+    })
+  }
+
+  site_of(channel_count, cells, pairs)
+}
+
+pub fn has_plan_within(site: Site, retunings: Int) -> Bool {
+  choices = site.cells.map(cell => {
+    if cell.is_locked and cell.channel is some(home) {
+      span(home, home)
+    } else {
+      span(1, site.channel_count)
+    }
+  })
+
+  can_finish(site, choices, List.filled_by(choices.size, cell => Size(cell)), retunings)
+}
+
+// The channels from `low` to `high`, with a bit for each.
+fn span(low: Int, high: Int) -> u64 { (u64(2) << high) - (u64(1) << max(low, 1)) }
+
+// Tries each channel that's left for an open cell, and crosses off what that rules out for others.
+fn can_finish(site: Site, choices: [u64], open: [Size], retunings: Int) -> Bool {
+  var homeless = 0
+  for index, cell in site.cells {
+    if cell.channel is some(home) and (choices[index] & span(home, home)) == 0 { homeless += 1 }
+  }
+
+  if homeless > retunings { return false }
+  next = open.min_by(cell => choices[cell].count_ones()) else return true
+  for channel in 1..=site.channel_count {
+    if (choices[next] & span(channel, channel)) == 0 { continue }
+    var left = copy choices
+    left[next] = span(channel, channel)
+    for pair in site.pairs {
+      if pair.first == next or pair.second == next {
+        left[pair.first + pair.second - next] &= ~span(
+          channel - pair.gap + 1,
+          channel + pair.gap - 1,
+        )
+      }
+    }
+
+    if can_finish(site, left, open.filter(cell => cell != next), retunings) { return true }
+  }
+
+  false
+}
