@@ -3,7 +3,10 @@
 ## Open questions
 - **Where is the old C module?** It didn't come with the spec, so legacy/ holds one written from the
   spec's description. Its signal thresholds are a guess, and so is that it knows nothing of locks.
-  Put the real one behind src/legacy.c before using this on a real network.
+  Put the real one behind src/legacy.c before using this on a real network, and its figures in
+  `gap_at` in src/survey.stet.
+- **Does the real module's map follow from the survey alone?** It's assumed to, so any other map is
+  refused, even a more cautious one. If it has further rules, src/survey.stet has to learn them.
 - **Is disruption counted in radios or in machines?** In radios, as the title says. Every radio
   counts the same.
 - **What if radios that are already live clash with each other?** The final plan has to keep every
@@ -17,6 +20,7 @@
 4. Every radio that's switched off is named, and comes back on.
 5. Few radios are retuned, and never more than in a usable plan from the old module.
 6. I'm only told that a plan is the smallest, or that there is none, when that's true.
+7. Nothing is planned on an interference map that disagrees with the survey.
 
 ## Other rules
 - The same input and effort always give the same plan, since effort is counted and not timed.

@@ -33,7 +33,7 @@ Both files are CSV with a header row. Other columns are ignored.
 
 Two cells interfere if both are heard at one spot. They have to be 3 channels apart if the weaker is
 at -60 dBm or more, 2 from -70, and 1 from -80. These figures are in legacy/chanplan.c, which is a
-stand-in for the real module (see NOTES.md).
+stand-in for the real module (see NOTES.md), and again in src/survey.stet, which checks its map.
 
 ## Output
 Do the steps one at a time. Where radios wait for each other in a ring, one of them moves to a spare
@@ -53,23 +53,44 @@ them new, took 4 seconds and needed 655 retunings. A band with almost no room ta
 | 5 | The old module's interference map disagrees with the survey. The pair is named. |
 
 ## What's proved
-The steps are checked on every run, and the program stops without printing them if they fail. It's
-proved that any steps that reach the report keep these rules, for the interference map that the C
-module gave (src/safety.stet):
+The proofs start from the cells and readings as they were read, and from the signal figures above.
+They end at the printed text above the comparison table. They don't rule out a run that crashes,
+gives up or takes too long.
 
-- At the end, every cell is on the air within the band, and every interfering pair is far enough apart.
-- A locked radio is on its own channel throughout.
-- No step makes two live radios clash, or puts a radio outside the band.
+### Proved of the search and the report
+- When it says that no plan retunes fewer radios, or that none retunes fewer than some number, that's
+  true of every plan, on a site of any size. It only reaches the verdict that there's no plan when
+  there's none. src/plans.stet says what a plan is, and src/proofs/outward.stet has the argument.
+- It never gives up when the old module's plan is usable.
+- The printed steps are the ones that were checked, in order, with the right names and channels. A
+  step is marked "(temporarily)" exactly when a later one touches the same radio.
+- The line below them names every radio that a step switches off, and no other.
 
-It's also proved that the list of radios to switch off has every one that a step switches off.
+### Checked on every run
+The C module, and the code that builds and orders the plan, aren't proved to get these right. It's
+proved that no steps are printed unless they did:
 
-The rest is only tested:
+- The C module's map has every pair that the survey calls for, once, with exactly the gap that it
+  calls for, and no other pair (src/survey.stet). A wrong map exits with 5, and a right one is proved
+  to pass.
+- The steps keep these rules (src/safety.stet). Steps that don't are a crash, and steps that do are
+  proved to pass.
+  - At the end, every cell is on the air within the band, and every interfering pair is far enough
+    apart.
+  - A locked radio is on its own channel throughout.
+  - No step makes two live radios clash, or puts a radio outside the band.
+- The steps retune no more radios than a usable plan from the old module. More would be a crash.
 
-- That the search finds a plan that passes, that it's no larger than a usable old plan, and what it
-  says about the smallest plan or there being none. Thousands of small sites are compared with brute
-  force.
+The C module runs in a sandbox. A plan of its own that clashes or leaves the band is a crash too.
+
+### Only tested
+- That the search finds a plan that passes, and that it's small when it isn't called the smallest.
+  Thousands of small sites are compared with brute force, and 150 crowded floors of 10 to 16 channels
+  with a second solver.
 - That a radio only waits on a spare channel or is switched off when no direct order exists.
-- Reading the files, wording the steps and counting the disruption. test/factory.py carries out the
-  printed text on up to 10,000 cells, with its own interference map.
-- The C module, which is compared with plain models. It runs in a sandbox, and the ranges of its
-  answers are checked, but a pair that it left out wouldn't be noticed.
+- Reading the files and options, the exit codes, and the wording of a refusal, with the cells that
+  it names.
+- The comparison table, and that the old module hands out channels in list order. test/factory.py
+  carries out the printed text on up to 10,000 cells, with its own map and its own list-order plan.
+  For the old module's radios that are retuned twice or switched off, it has exact figures on one
+  factory, and only bounds on the others.
