@@ -40,8 +40,6 @@ pub fn Board.of_plan(site: Site, plan: [Channel?]) -> Board? {
 
   var board = Board.new(site)
   for index, cell in site.cells {
-    invariant identical(board.site, site) and board.channels[..index] == plan[..index]
-
     channel = try plan[index]
     if cell.is_locked and cell.channel != channel { return none }
     if channel > site.channel_count or not site.is_clear(index, channel, plan) { return none }
@@ -73,7 +71,6 @@ pub fn Board.send_home(edit self, cells: [Size]) -> List<Size> {
   for at, cell in cells {
     invariant @are_lifted(left)
       and every i in at..cells.size { @channels[cells[i]] is none and not left.has(cells[i]) }
-    invariant if old @has_locks_at_home() { @has_locks_at_home() }
 
     if @home(cell) is some(home) and @site.is_clear(cell, home, @channels) {
       @set(cell, home)

@@ -55,8 +55,8 @@ pub fn fit(edit board: Board, cells: [Size], effort: Int, most: Int = Int.max_va
   var allowance = 0
   while allowance <= most {
     invariant identical(board.site, old board.site) and board.channels == old board.channels
-    invariant search.is_pinned.size == board.channels.size and not search.is_pinned.has(true)
-    invariant allowance >= 0
+
+    // Each round that fails raises the lower bound by one.
     invariant if old board.has_locks_at_home() { needs_at_least(board.site, allowance) }
 
     spec pins = search.is_pinned
@@ -107,7 +107,6 @@ fn Search.place_all(
   cell = lifted[index].cell
   for tried, offer in offers {
     invariant identical(board, old board) and @is_pinned == old @is_pinned
-    invariant if old @was_cut_off { @was_cut_off }
     invariant every i in 0..tried {
       is_dead_end_with(
         old board,

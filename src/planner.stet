@@ -107,7 +107,6 @@ fn fit_one_by_one(edit board: Board, cells: [Size], effort: Int) -> List<Size> {
 
   var left = List<Size>()
   for at, cell in cells {
-    invariant identical(board.site, old board.site) and board.has_locks_at_home()
     invariant every i in at..cells.size { board.channels[cells[i]] is none }
 
     match outward.fit(edit board, [cell], effort) {

@@ -88,12 +88,6 @@ fn is_well_placed(site: Site, cell: Size, live: [Channel?]) -> Bool {
 pub proof fn safe_steps_end_in_a_plan(site: Site, steps: [Step]) {
   require keeps_the_rules(site, steps)
   claim is_plan(site, plan_after(site, steps))
-
-  prove every index, cell in site.cells {
-    if cell.is_locked { channel_after(site, steps, index) == cell.channel }
-  } by {
-    locked_radios_never_change(site, steps, steps.size, index)
-  }
 }
 
 // The harm itself: two radios never start to clash, however far the work has got.

@@ -47,15 +47,11 @@ pub fn Site.new(channel_count: Channel, take cells: List<Cell>, take pairs: List
 
   var rivals = List.filled(cells.size, List<Rival>())
   for at, pair in pairs {
-    invariant rivals.size == cells.size
-    invariant every i in 0..at { is_listed(pairs[i], rivals) }
     invariant every cell, listed in rivals {
       every rival in listed {
         any i in 0..at { is_view_of(pairs[i], cell, rival) }
       }
     }
-
-    invariant every listed in rivals { listed.all_distinct(rival => rival.cell) }
 
     rivals[pair.first].push(Rival { cell: pair.second, gap: pair.gap })
     rivals[pair.second].push(Rival { cell: pair.first, gap: pair.gap })

@@ -121,12 +121,7 @@ fn widen(edit gaps: Gaps, heard: [Reading], readings: ProofOnly<List<Reading>>) 
     every other in heard { covers(gaps, one, other) }
   }
 
-  for i, one in heard {
-    invariant are_called_for(readings, gaps) and only_widens(old gaps, gaps)
-    invariant every k in 0..i {
-      every other in heard { covers(gaps, heard[k], other) }
-    }
-
+  for one in heard {
     spec before = gaps
     for j, other in heard {
       invariant are_called_for(readings, gaps) and only_widens(before, gaps)

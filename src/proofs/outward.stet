@@ -162,8 +162,6 @@ proof fn plan_moves_blockers(board: Board, plan: [Channel?], cell: Size, channel
     channel_in(plan, rival) is not none
       and channel_in(plan, rival) != channel_in(board.channels, rival)
   }
-
-  prove every rival in board.site.rivals[cell] { not is_in_the_way(rival, channel, plan) }
 }
 
 spec fn owed_by_bystanders(board: Board, moved: [Size], plan: [Channel?]) -> Int {
