@@ -70,6 +70,8 @@ fn load_site(options: Options) -> Site {
   Site.new(options.channels, cells, pairs)
 }
 
+spec fn as_plan(answer: [Int]) -> [Channel?] { answer.map(channel => Channel.of(channel)) }
+
 fn run(options: Options) {
   // All that's ever printed is the true report of steps that keep the rules on the loaded site.
   claim before print(printed) {
@@ -85,6 +87,23 @@ fn run(options: Options) {
   claim if succeeds { print returned _ }
   claim if fails failure and failure.trouble is :no_plan {
     any load_site(_) returned loaded { plans.has_no_plan(loaded) }
+  }
+
+  // If the old module's answer is usable, it neither prints a larger plan nor gives up.
+  claim before print(_) {
+    last load_site(_) returned loaded
+      and last Legacy.list_order_channels(_, _, _) returned answer
+      and last planner.plan(_, _, _) returned found
+      and if plans.is_plan(loaded, as_plan(answer)) {
+        plans.retunings(loaded, safety.plan_after(loaded, found.steps))
+          <= plans.retunings(loaded, as_plan(answer))
+      }
+  }
+
+  claim if fails failure and failure.trouble is :gave_up {
+    last load_site(_) returned loaded
+      and last Legacy.list_order_channels(_, _, _) returned answer
+      and not plans.is_plan(loaded, as_plan(answer))
   }
 
   site = load_site(options)
