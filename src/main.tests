@@ -127,3 +127,8 @@ test "no steps are printed if the old module's map isn't the survey's" with scen
   expect retune_with_map([3]) == wrong_map("it gives a and b a gap of 3, but the survey gives 2")
   expect retune_with_map([2, 2]) == wrong_map("it lists a and b twice")
 }
+
+test "a spot whose name has a stray no-break space doesn't hide a clash" with scenarios {
+  expect retune("a,1,\nb,,", "--channels 4", "spot,cell,dbm\ndock,a,-50\ndock\u{a0},b,-50")
+    == refusal(2, "survey: line 3: this spot's name is written differently on line 2")
+}
