@@ -54,3 +54,49 @@ test "a mistake in the survey is reported" {
   expect survey_mistake("dock,a,{each("", "weak", "nan", "-inf", "-1e999")}")
     == "line 2: dbm has to be a number, such as -67.5"
 }
+
+// A piece of a name, and ways to write it that a reader would take for the same.
+type Piece = letter | other_letter | accent | umlaut | digit | two_words
+
+fn Piece.spellings(self) -> [Str; 3] {
+  match self {
+    :letter => ["x", "X", "x\u{200b}"]
+    :other_letter => ["y", "Y", "\u{ad}y"]
+    :accent => ["\u{e9}", "e\u{301}", "\u{c9}"]
+    :umlaut => ["\u{fc}", "u\u{308}", "U\u{308}"]
+    :digit => ["1", "\u{ff11}", "1\u{2060}"]
+    :two_words => ["p q", "p\u{a0}q", "p  q"]
+  }
+}
+
+type Way = Int where 0 <= it <= 2
+
+fn spell(pieces: [(Piece, Way)], ending: Way) -> Text {
+  middle = pieces.map(((piece, way)) => "{piece.spellings()[way]}").join("")
+  "bay{middle}{["", "\u{a0}", "\u{3000}"][ending]}"
+}
+
+test "one name that's written in two ways is never taken for two spots or two cells" (
+  pieces: List<(Piece, Way, Way)>,
+  endings: (Way, Way),
+) {
+  one = spell(pieces.map(((piece, way, _)) => (piece, way)), endings.0)
+  other = spell(pieces.map(((piece, _, way)) => (piece, way)), endings.1)
+  expect survey_mistake("{one},a,-50\n{other},a,-50")
+    == if one == other {
+      "no mistake"
+    } else {
+      "line 3: this spot's name is written differently on line 2"
+    }
+
+  expect cells_mistake("{one},1,yes\n{other},1,") != "no mistake"
+}
+
+test "names that a reader can tell apart are different spots" (
+  one: List<(Piece, Way)>,
+  other: List<(Piece, Way)>,
+) {
+  if one.map(each => each.0) == other.map(each => each.0) { return }
+  text = "spot,cell,dbm\n{spell(one, 0)},a,-50\n{spell(other, 0)},a,-50"
+  expect read_survey(text, [Cell { name: "a" }]).map(reading => reading.spot) == [0, 1]
+}
