@@ -29,6 +29,7 @@
 - New cells are switched on last.
 - If a cell is read more than once at a spot, its strongest reading counts.
 - A live radio outside the band, a locked cell with no channel, a name that's listed twice and a
-  reading of an unlisted cell are mistakes in the input. Names are case-sensitive.
+  reading of an unlisted cell are mistakes in the input. So are two cells, or two spots, whose
+  names differ only in case, spacing, invisible characters or how a letter is encoded.
 - The old module's plan is put in working order in the same way before it's counted. It's usable if
   it gives every cell a channel and moves no locked radio.

@@ -1,5 +1,6 @@
 // Reads the list of cells and the survey, which are both CSV files with a header row.
 import csv
+import unicode
 import ./legacy { Reading }
 import ./site { Cell, Channel }
 
@@ -27,15 +28,26 @@ fn each_row(text: Str, columns: [Str; 3], handle: fn(Int, Str, Str, Str) fails M
   }
 }
 
+// What's left of a name without its case, its spacing and the characters that can't be seen. Names
+// that share this are likely to be meant as one.
+fn likeness(name: Str) -> Text {
+  var visible = ""
+  for c in unicode.nfkc(name).chars {
+    if not unicode.is_default_ignorable(c) { visible.push_char(c) }
+  }
+
+  unicode.name_key(unicode.words(visible).join(" "))
+}
+
 pub fn read_cells(text: Str, channel_count: Channel) -> List<Cell> {
   var cells = List<Cell>(), names = Set<Text>()
   each_row(text, ["cell", "channel", "locked"], (line, name, channel_text, locked) => {
-    if name.is_empty() or name.char_list().any(c => c.is_unsafe_to_print()) {
+    key = likeness(name)
+    if key.is_empty() or name.char_list().any(c => c.is_unsafe_to_print()) {
       fail mistake(line, "a cell needs a name that can be printed")
     }
 
-    if names.has(name) { fail mistake(line, "{name} is listed twice") }
-    names.add(name)
+    if not names.add(key) { fail mistake(line, "{name} is listed twice") }
 
     channel = read_channel(line, channel_text, channel_count)
     is_locked = match locked.lower_ascii() {
@@ -57,18 +69,40 @@ fn read_channel(line: Int, text: Str, channel_count: Channel) -> Channel? {
   fail mistake(line, "the channel has to be from 1 to {channel_count}, or blank for a new cell")
 }
 
+// Numbers the survey's spots as they turn up.
+type Spots {
+  numbers: Map<Text, Size> = Map(),
+  first_lines: Map<Text, Int> = Map(),  // By each name's likeness.
+}
+
+// A spot that was split in two would hide interference, and two that were merged would invent some.
+// So a name that's only like an earlier one is refused.
+fn Spots.number_of(edit self, name: Str, line: Int) -> Size {
+  if @numbers.get(name) is some(number) { return number }
+
+  key = likeness(name)
+  if key.is_empty() { fail mistake(line, "a spot needs a name") }
+  if @first_lines.get(key) is some(first) {
+    fail mistake(line, "this spot's name is written differently on line {first}")
+  }
+
+  number = @numbers.size
+  @numbers[name] = number
+  @first_lines[key] = line
+  number
+}
+
 pub fn read_survey(text: Str, cells: [Cell]) -> List<Reading> {
   var positions = Map<Str, Size>()
   for position, cell in cells { positions[cell.name] = position }
 
-  var readings = List<Reading>(), spots = Map<Text, Size>()
+  var readings = List<Reading>(), spots = Spots {}
   var is_heard = List.filled(cells.size, false)
   each_row(text, ["spot", "cell", "dbm"], (line, spot_name, name, level) => {
-    if spot_name.is_empty() { fail mistake(line, "a spot needs a name") }
+    spot = spots.number_of(spot_name, line)
     cell = positions.get(name) else fail mistake(line, "{name} isn't in the list of cells")
     dbm = read_level(level) else fail mistake(line, "dbm has to be a number, such as -67.5")
-    spot_count = spots.size
-    readings.push(Reading { spot: spots.get_or_insert(spot_name, spot_count), cell, dbm })
+    readings.push(Reading { spot, cell, dbm })
     is_heard[cell] = true
   })
 

@@ -32,7 +32,7 @@ test "a mistake in the cells is reported with its line" {
   expect cells_mistake("a,,yes") == "line 2: a is locked, but has no channel"
   expect cells_mistake("a,1,true") == "line 2: locked has to be yes, no or blank"
   expect cells_mistake("a,1").starts_with("line 2: ")
-  expect cells_mistake("{each("", "a\u{1b}", "\"a\nb\"")},1,")
+  expect cells_mistake("{each("", "\u{a0}", "a\u{1b}", "\"a\nb\"")},1,")
     == "line 2: a cell needs a name that can be printed"
   expect cells_mistake("a,{each("0", "7", "1.5", "x", "99999999999999999999")},")
     == "line 2: the channel has to be from 1 to 6, or blank for a new cell"
@@ -50,7 +50,7 @@ test "readings are numbered by spot and by cell" {
 test "a mistake in the survey is reported" {
   expect survey_mistake("") == "there's no reading of a"
   expect survey_mistake("dock,b,-60") == "line 2: b isn't in the list of cells"
-  expect survey_mistake(",a,-60") == "line 2: a spot needs a name"
+  expect survey_mistake("{each("", "\u{a0}")},a,-60") == "line 2: a spot needs a name"
   expect survey_mistake("dock,a,{each("", "weak", "nan", "-inf", "-1e999")}")
     == "line 2: dbm has to be a number, such as -67.5"
 }
