@@ -27,6 +27,15 @@ test "any radio of the ring may be the one with a spare channel" {
   expect working_order(site, [2, 1, 3]) == [tune(1, 3), tune(0, 2), tune(1, 1)]
 }
 
+test "a radio may wait on the channel of one that has to wait for it anyway" {
+  site = site_of(
+    5,
+    [live(4), live(3), live(1), live(1), live(5)],
+    [(0, 1, 1), (0, 2, 2), (1, 3, 2), (1, 4, 1)],
+  )
+  expect working_order(site, [3, 4, 5, 1, 5]) == [tune(0, 5), tune(1, 4), tune(0, 3), tune(2, 5)]
+}
+
 test "one radio is enough to break two rings that share it" {
   site = site_of(2, [live(1), live(2), live(1)], [(0, 1, 1), (1, 2, 1)])
   expect working_order(site, [2, 1, 2]) == [off(1), tune(0, 2), tune(2, 2), tune(1, 1)]
