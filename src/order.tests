@@ -47,8 +47,8 @@ test "a radio with no target is switched off before its channel is reused" {
 }
 
 // Whether the radios can go straight to their targets, one at a time.
-fn has_direct_order(site: Site, target: [Channel?]) -> Bool {
-  var channels = site.channels()
+fn has_direct_order(site: Site, start: [Channel?], target: [Channel?]) -> Bool {
+  var channels = copy start
   for _ in site.cells {
     for cell, channel in target {
       if channels[cell] is not none and channel is some(c) and site.is_clear(cell, c, channels) {
@@ -71,10 +71,49 @@ test "every plan is reached safely, and directly if it can be" {
       expect safety.is_safe(site, steps) and channels == target
 
       changes = site.cells_where(cell => target[cell] != site.cells[cell].channel).size
-      expect (steps.size == changes) == has_direct_order(site, target)
+      expect (steps.size == changes) == has_direct_order(site, site.channels(), target)
       if steps.size > changes { detours += 1 }
     }
   }
 
   expect detours > 100
+}
+
+// Whether there's a direct order once some radio has moved to some clear channel.
+fn is_one_wait_enough(site: Site, start: [Channel?], target: [Channel?]) -> Bool {
+  for cell, from in start {
+    if from is none or from == target[cell] { continue }
+    for channel in 1..=site.channel_count {
+      var channels = copy start
+      channels[cell] = channel
+      if site.is_clear(cell, channel, start) and has_direct_order(site, channels, target) {
+        return true
+      }
+    }
+  }
+
+  false
+}
+
+test "no radio is switched off when one wait on a clear channel would let all the rest move" {
+  var rng = random.new(9), outages = 0
+  for _ in 0..400 {
+    site = random_site(edit rng, 6, rng.between(3, 5))
+    for target in all_plans(site) {
+      steps = working_order(site, target)
+      expect safety.is_safe(site, steps)
+
+      var channels = site.channels()
+      for step in steps {
+        if step.channel is none {
+          expect not is_one_wait_enough(site, channels, target)
+          outages += 1
+        }
+
+        channels[step.cell] = step.channel
+      }
+    }
+  }
+
+  expect outages > 1_000
 }
