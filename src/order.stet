@@ -52,7 +52,13 @@ fn Work.held_up_by(self, cell: Size) -> List<Size> {
 }
 
 fn Work.take_step(edit self, cell: Size, channel: Channel?) {
-  for waiter in @held_up_by(cell) {
+  released = @held_up_by(cell)
+  @live[cell] = channel
+  @steps.push(Step { cell, channel })
+
+  // On a spare channel, it may hold up others instead.
+  for waiter in @held_up_by(cell) { @blockers.increment(waiter) }
+  for waiter in released {
     edit count = @blockers.get(waiter) else panic("only a radio that's yet to move is held up")
     count -= 1
 
@@ -60,9 +66,6 @@ fn Work.take_step(edit self, cell: Size, channel: Channel?) {
     if count > 0 { continue }
     if @live[waiter] is none { @ready.push_front(waiter) } else { @ready.push_back(waiter) }
   }
-
-  @live[cell] = channel
-  @steps.push(Step { cell, channel })
 }
 
 fn Work.move_ready_radios(edit self) {
@@ -86,26 +89,50 @@ fn Work.ring_ahead_of(self, start: Size) -> List<Size> {
   copy visited[(visited.find(cell) else panic("the path came back to this radio"))..]
 }
 
+// Whether `start` has to wait for `goal` to move, directly or through other radios.
+fn Work.is_behind(self, start: Size, goal: Size) -> Bool {
+  var seen = Set.of([start]), queue = Deque<Size>()
+  queue.push_back(start)
+  while queue.pop_front() is some(cell) {
+    for rival in @site.rivals[cell] {
+      if not @waits_for(cell, rival) { continue }
+      if rival.cell == goal { return true }
+      if seen.add(rival.cell) { queue.push_back(rival.cell) }
+    }
+  }
+
+  false
+}
+
 // Moves one radio of the ring to a spare channel, or switches one off if none of them has any. The
 // one that holds up the most others is likely to be in the most rings.
 fn Work.break_ring(edit self, ring: [Size]) {
   candidates = ring.sorted_by(cell => -@held_up_by(cell).size)
   for cell in candidates {
-    if @spare_channel(cell) is some(channel) { return @take_step(cell, channel) }
+    if @spare_channel(cell, _ => false) is some(channel) { return @take_step(cell, channel) }
+  }
+
+  // Failing that, it may hold up those that it doesn't wait for. That closes no new ring, so no
+  // radio has to step aside twice.
+  for cell in candidates {
+    if @spare_channel(cell, other => not @is_behind(cell, other)) is some(channel) {
+      return @take_step(cell, channel)
+    }
   }
 
   @take_step(candidates[0], none)
 }
 
-// A channel that's clear now, and that no rival is moving to, so a radio there holds nobody up. New
-// cells don't count, since they come on after it has left.
-fn Work.spare_channel(self, cell: Size) -> Channel? {
+// A channel that's clear now, and where the radio only holds up rivals that it may. New cells don't
+// count, since they come on after it has left.
+fn Work.spare_channel(self, cell: Size, may_hold_up: fn(Size) -> Bool) -> Channel? {
   for channel in 1..=@site.channel_count {
+    if not @site.is_clear(cell, channel, @live) { continue }
     is_wanted = @site.rivals[cell].any(rival => {
-      @blockers.has(rival.cell) and rival.blocks(channel, @target)
+      @blockers.has(rival.cell) and rival.blocks(channel, @target) and not may_hold_up(rival.cell)
     })
 
-    if not is_wanted and @site.is_clear(cell, channel, @live) { return channel }
+    if not is_wanted { return channel }
   }
 
   none
