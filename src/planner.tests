@@ -149,8 +149,7 @@ test "however little effort there is, the plan is no worse than a usable old one
   var rng = random.new(7), usable_count = 0
   for _ in 0..1_500 {
     site = random_site(edit rng, 6, rng.between(3, 5))
-    old_plan = legacy.Legacy.list_order_channels(6, site.pairs, site.channel_count)
-      .map(channel => Channel.of(channel))
+    old_plan = list_order_plan(site)
     is_usable = all_plans(site).has(old_plan)
     effort = Effort { overall: rng.between(0, 200), local: rng.between(0, 50) }
     found = plan(site, old_plan, effort) catch _ {
@@ -164,6 +163,21 @@ test "however little effort there is, the plan is no worse than a usable old one
   }
 
   expect usable_count > 100
+}
+
+fn list_order_plan(site: Site) -> List<Channel?> {
+  legacy.Legacy.list_order_channels(site.cells.size, site.pairs, site.channel_count)
+    .map(channel => Channel.of(channel))
+}
+
+test "no radio is switched off if the old plan is as small and switches none off" {
+  site = site_of(
+    5,
+    [live(1), live(2), live(4), live(3), new_cell()],
+    [(0, 1, 3), (0, 2, 2), (0, 3, 2), (1, 2, 1), (1, 3, 1), (1, 4, 3), (2, 3, 1), (3, 4, 3)],
+  )
+  steps = plan(site, list_order_plan(site), usual_effort).steps
+  expect retuned_by(site, steps) == 3 and steps.all(step => step.channel is not none)
 }
 
 test "the cell that there's no room for is the one that's named" {
