@@ -180,6 +180,28 @@ test "no radio is switched off if the old plan is as small and switches none off
   expect retuned_by(site, steps) == 3 and steps.all(step => step.channel is not none)
 }
 
+// What a factory minds, worst first: radios retuned, outages, and then any other steps.
+fn harm(site: Site, steps: [Step]) -> (Int, Int, Int) {
+  (retuned_by(site, steps), steps.count(step => step.channel is none), steps.size)
+}
+
+test "a usable old plan is never less disruptive than the one that's chosen" {
+  var rng = random.new(10), ties = 0
+  for _ in 0..5_000 {
+    site = random_site(edit rng, rng.between(3, 7), rng.between(3, 7))
+    old_plan = list_order_plan(site)
+    old_steps = order.working_order(site, old_plan)
+    if not safety.is_safe(site, old_steps) { continue }
+
+    effort = if rng.below(2) == 0 { usual_effort } else { Effort { overall: 100, local: 50 } }
+    (ours, theirs) = (harm(site, plan(site, old_plan, effort).steps), harm(site, old_steps))
+    expect ours <= theirs
+    if ours.0 == theirs.0 and ours.0 > 1 { ties += 1 }
+  }
+
+  expect ties > 50
+}
+
 test "the cell that there's no room for is the one that's named" {
   site =
     site_of(2, [new_cell(), locked(1), new_cell(), locked(2)], [(0, 1, 1), (1, 2, 1), (2, 3, 1)])
