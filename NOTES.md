@@ -24,8 +24,8 @@
 
 ## Other rules
 - The same input and effort always give the same plan, since effort is counted and not timed.
-- A plan is chosen only by how many radios it retunes. Another of the same size might switch fewer
-  off, and where rings overlap, the number switched off isn't always the least possible.
+- A plan is chosen by how many radios it retunes. If a usable plan from the old module is as small, it's
+  taken when it switches fewer off, or as many and retunes fewer twice. No other ties are compared.
 - New cells are switched on last.
 - If a cell is read more than once at a spot, its strongest reading counts.
 - A live radio outside the band, a locked cell with no channel, a name that's listed twice and a

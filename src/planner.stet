@@ -45,14 +45,25 @@ pub fn plan(site: Site, old_plan: [Channel?], effort: Effort) -> Plan {
   }
 
   (board, fewest_possible) = search(site, old_plan, effort)
-  steps = order.working_order(site, board.channels)
+  old_board = Board.of_plan(site, old_plan)
+  var steps = order.working_order(site, board.channels)
+  if old_board?.retuned == board.retuned {
+    old_steps = order.working_order(site, old_plan)
+    if detours(site, old_steps) < detours(site, steps) { steps = old_steps }
+  }
+
   if not safety.is_safe(site, steps) { panic("the planner's own steps failed the safety check") }
-  if Board.of_plan(site, old_plan) is some(usable)
-      and disruption.measure(site, steps).retuned > usable.retuned {
+  if old_board is some(usable) and disruption.measure(site, steps).retuned > usable.retuned {
     panic("the planner's steps retune more radios than the old module's plan")
   }
 
   Plan { steps, fewest_possible }
+}
+
+// What tells two plans of one size apart, worst first.
+fn detours(site: Site, steps: [Step]) -> (Size, Size) {
+  counts = disruption.measure(site, steps)
+  (counts.switched_off, counts.retuned_twice)
 }
 
 fn locked_clash(site: Site) -> Pair? {
