@@ -133,19 +133,21 @@ def carry_out(printed, cells, start, locked, gaps, band):
     return ours, theirs
 
 
-def retune(cells, start, locked, spots, band):
+def retune(cells, start, locked, spots, band, samples=1):
+    """Each reading is the strongest of its `samples`."""
     with open("cells.csv", "w") as file:
         print("cell,channel,locked", file=file)
         for cell in cells:
             print(cell, start.get(cell, ""), "yes" if cell in locked else "", sep=",", file=file)
     with open("survey.csv", "w") as file:
         print("spot,cell,dbm", file=file)
-        for spot, heard in enumerate(spots):
-            for cell, dbm in heard.items():
-                print(spot, cell, dbm, sep=",", file=file)
+        for sample in reversed(range(samples)):
+            for spot, heard in enumerate(spots):
+                for cell, dbm in heard.items():
+                    print(spot, cell, dbm - sample % 15, sep=",", file=file)
 
     command = [os.environ["PROGRAM"], "cells.csv", "survey.csv", "--channels", str(band)]
-    return subprocess.run(command, check=True, stdout=subprocess.PIPE, text=True).stdout
+    return subprocess.run(command, check=True, stdout=subprocess.PIPE, text=True, timeout=60).stdout
 
 
 def try_factory(side, band, seed):
@@ -196,7 +198,17 @@ def try_trades(cramped, roomy):
     assert ours == theirs == expected, printed
 
 
+def try_probe(samples):
+    """A probe that stays at one spot logs the same four cells over and over."""
+    cells, start = ["new", "a", "b", "c"], {"a": 2, "b": 5, "c": 10}
+    spots = [dict.fromkeys(cells, -60)]
+    printed = retune(cells, start, set(), spots, 10, samples)
+    assert printed == retune(cells, start, set(), spots, 10), printed
+    carry_out(printed, cells, start, set(), required_gaps(spots), 10)
+
+
 try_trades(cramped=3, roomy=2)
+try_probe(samples=24 * 60 * 60)
 assert try_factory(side=7, band=8, seed=1) <= 2
 assert try_factory(side=30, band=9, seed=2) <= 2
 assert try_factory(side=100, band=11, seed=3) <= 1.25
