@@ -54,6 +54,10 @@ fn load_site(options: Options) -> Site {
     any inputs.read_survey(_, _) returned heard { survey.is_map_of(heard, result.pairs) }
   }
 
+  // Both of these compare every two readings at a spot, so repeats would square their time.
+  claim before Legacy.interfering_pairs(_, given) { survey.has_no_repeats(given) }
+  claim before survey.check_map(given, _) { survey.has_no_repeats(given) }
+
   cells = inputs.read_cells(read_text(options.cells), options.channels) catch inputs.Mistake(e) {
     fail bad_input("{options.cells.text()}: {e.message}")
   }

@@ -39,6 +39,10 @@ pub spec fn is_map_of(readings: [Reading], pairs: [Pair]) -> Bool {
     }
 }
 
+pub spec fn has_no_repeats(readings: [Reading]) -> Bool {
+  readings.all_distinct(reading => (reading.spot, reading.cell))
+}
+
 // A gap of 0 means that the cells don't interfere.
 pub type Fault = listed_twice | wrong_gap(listed: Size, needed: Size)
 pub data WrongMap { cells: (Size, Size), fault: Fault }
