@@ -62,10 +62,11 @@ fn load_site(options: Options) -> Site {
     fail bad_input("{options.cells.text()}: {e.message}")
   }
 
-  readings = inputs.read_survey(read_text(options.survey), cells) catch inputs.Mistake(e) {
+  all_readings = inputs.read_survey(read_text(options.survey), cells) catch inputs.Mistake(e) {
     fail bad_input("{options.survey.text()}: {e.message}")
   }
 
+  readings = survey.strongest(all_readings)
   pairs = Legacy.interfering_pairs(cells.size, readings)
   survey.check_map(readings, pairs) catch wrong {
     fail Failure { trouble: :wrong_map, message: report.wrong_map_text(cells, wrong) }

@@ -43,6 +43,32 @@ pub spec fn has_no_repeats(readings: [Reading]) -> Bool {
   readings.all_distinct(reading => (reading.spot, reading.cell))
 }
 
+// Keeps each cell's strongest reading at each spot, which leaves the map as it was.
+pub fn strongest(readings: [Reading]) -> List<Reading> {
+  claim has_no_repeats(result)
+  claim every pairs: List<Pair> { is_map_of(result, pairs) == is_map_of(readings, pairs) }
+
+  var best = Map<(Size, Size), F64>()
+  for at, reading in readings {
+    invariant every key, dbm in best {
+      any i in 0..at {
+        (readings[i].spot, readings[i].cell) == key and gap_at(readings[i].dbm) == gap_at(dbm)
+      }
+    }
+
+    invariant every i in 0..at {
+      best.get((readings[i].spot, readings[i].cell)) is some(dbm)
+        and gap_at(dbm) >= gap_at(readings[i].dbm)
+    }
+
+    key = (reading.spot, reading.cell)
+    if best.get(key) is some(dbm) and (dbm >= reading.dbm or reading.dbm.is_nan()) { continue }
+    best[key] = reading.dbm
+  }
+
+  best.map(((spot, cell), dbm) => Reading { spot, cell, dbm })
+}
+
 // A gap of 0 means that the cells don't interfere.
 pub type Fault = listed_twice | wrong_gap(listed: Size, needed: Size)
 pub data WrongMap { cells: (Size, Size), fault: Fault }

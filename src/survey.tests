@@ -42,3 +42,14 @@ test "the C module's map passes, with readings repeated and out of order" (
   readings = rows.map(((spot, cell, level)) => Reading { spot, cell, dbm: F64(level) })
   expect check_map(readings, Legacy.interfering_pairs(4, readings)) succeeds
 }
+
+test "only a cell's strongest reading at a spot is kept" (rows: List<(Few, Few, Level)>) {
+  kept = strongest(rows.map(((spot, cell, level)) => Reading { spot, cell, dbm: F64(level) }))
+  for spot in 0..=3 {
+    for cell in 0..=3 {
+      levels = rows.filter(row => row.0 == spot and row.1 == cell).map(row => F64(row.2))
+      expect kept.filter(each => each.spot == spot and each.cell == cell).map(each => each.dbm)
+        == levels.sorted_by(level => -level).first_items(1)
+    }
+  }
+}
