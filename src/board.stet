@@ -14,7 +14,11 @@ pub type Board {
   claim @retuned == retunings(@site, @channels)
 
 // A channel that a cell could have, and the price of lifting the rivals that are in its way.
-pub data Offer { channel: Channel, price: Int }
+pub data Offer {
+  channel: Channel,
+  price: Int,
+  lift_count: Int = 0,  // How many rivals those are, since some may be free to lift.
+}
 
 pub spec fn Board.are_lifted(self, cells: [Size]) -> Bool {
   cells.all_distinct(cell => cell)
@@ -207,5 +211,6 @@ spec fn charged(price: Int, toll: Size?) -> Int {
 }
 
 fn Offer.charge(edit self, toll: Size?) {
+  @lift_count += 1
   @price = if @price != withdrawn and toll is some(extra) { @price + extra } else { withdrawn }
 }

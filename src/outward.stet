@@ -239,7 +239,7 @@ fn Search.hardest_to_place(
   }
 
   home = board.home(lifted[hardest].cell)
-  best.sort_by(offer => (offer.price, offer.channel != home))
+  best.sort_by(offer => (offer.price, offer.channel != home, offer.lift_count))
   (hardest, best)
 }
 
