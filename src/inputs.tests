@@ -47,6 +47,11 @@ test "readings are numbered by spot and by cell" {
   ]
 }
 
+test "two columns that aren't used may have the same name" {
+  expect read_survey("spot,height,unit,cell,dbm,unit\ndock,2,m,a,-61,dBm", [Cell { name: "a" }])
+    == [Reading { spot: 0, cell: 0, dbm: -61.0 }]
+}
+
 test "a mistake in the survey is reported" {
   expect survey_mistake("") == "there's no reading of a"
   expect survey_mistake("dock,b,-60") == "line 2: b isn't in the list of cells"
