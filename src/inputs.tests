@@ -52,6 +52,23 @@ test "two columns that aren't used may have the same name" {
     == [Reading { spot: 0, cell: 0, dbm: -61.0 }]
 }
 
+type Few = Int where 0 <= it <= 3
+
+test "other columns change nothing, wherever they are, but a used one can't be repeated" (
+  extras: List<(Few, Few)>,
+) {
+  var columns: List<(Text, Text)> = [("cell", "a"), ("channel", "2"), ("locked", "yes")]
+  for (at, name) in extras {
+    columns.insert(at, (["", "notes", " Notes", "dbm"][name], "no"))
+  }
+
+  (header, row) = (columns.map(each => each.0).join(","), columns.map(each => each.1).join(","))
+  expect read_cells("{header}\n{row}", 6) == [Cell { name: "a", channel: 2, is_locked: true }]
+  expect read_cells("{header},{each("cell", "Channel", "locked ")}\n{row},", 6) fails Mistake { .. }
+  expect read_cells("{header}\n{row},", 6) fails Mistake { .. }
+  expect read_cells("{header},notes\n{row}", 6) fails Mistake { .. }
+}
+
 test "a mistake in the survey is reported" {
   expect survey_mistake("") == "there's no reading of a"
   expect survey_mistake("dock,b,-60") == "line 2: b isn't in the list of cells"
