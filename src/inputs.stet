@@ -12,15 +12,29 @@ fn mistake(line: Int, message: Str) -> Mistake { Mistake { message: "line {line}
 // required, so that a misspelled "locked" can't unlock every radio.
 fn each_row(text: Str, columns: [Str; 3], handle: fn(Int, Str, Str, Str) fails Mistake) {
   {
-    var reader = csv.named_reader(text, ',')
-    reader.rename_columns(name => name.trim().lower_ascii())
+    // A named reader would refuse two other columns that share a name.
+    var reader = csv.reader(text, ',')
+    names: List<Text> = if reader.next() {
+      reader.row.map(name => name.trim().lower_ascii())
+    } else {
+      []
+    }
+
     at = columns.map(column => {
-      reader.names.find_where(name => name == column)
+      if names.count(name => name == column) > 1 {
+        fail Mistake { message: "there's more than one column named {column}" }
+      }
+
+      names.find_where(name => name == column)
         else fail Mistake { message: "there's no column named {column}" }
     })
 
     while reader.next() {
       row = reader.row
+      if row.size != names.size {
+        fail csv.ParseError { line: reader.line, kind: :wrong_cell_count }
+      }
+
       handle(reader.line, row[at[0]].trim(), row[at[1]].trim(), row[at[2]].trim())
     }
   } catch csv.ParseError(e) {
