@@ -9,6 +9,21 @@
   refused, even a more cautious one. If it has further rules, src/survey.stet has to learn them.
 - **Is disruption counted in radios or in machines?** In radios, as the title says. Every radio
   counts the same.
+- **Should ties between plans go to the one that switches fewest off?** Today the first smallest plan
+  is printed, or a usable one of that size from the old module if it has fewer outages, or as many and
+  fewer radios retuned twice. On 1,698 crowded floors of 25 cells, 224 plans switched a radio off, and
+  for 105 of those another plan of the same size needed no outage. Finding it takes a longer search.
+- **Should two radios step aside to save one outage?** Today only one radio of a ring does, and only
+  for one ring at a time. On 8 of those floors, more waiting would have avoided the outage.
+- **Are there halls where many cells all interfere, in a band with none to spare?** The search is
+  weak there. With 17 cells 3 channels apart in 49 channels and one of them locked, it gives up even at
+  `--effort 40`, though moving 15 radios down by one is a plan. With 9 such cells in 24 channels, it
+  gives up in place of saying that there's no plan.
+- **Should readings that look wrong be refused?** Any finite dbm is believed. So 75 for -75 counts as a
+  very strong signal, and a new cell whose only reading is a stand-in such as -120 interferes with
+  nothing, and may be given a neighbor's channel.
+- **Are "Dock" and "dock" ever two places?** It's assumed that they aren't, and the survey is refused.
+  Any other misspelling of a spot can't be noticed, and hides the interference there.
 - **What if radios that are already live clash with each other?** The final plan has to keep every
   pair apart, so they're retuned too. Such a clash lasts until the step that mends it.
 
@@ -24,8 +39,7 @@
 
 ## Other rules
 - The same input and effort always give the same plan, since effort is counted and not timed.
-- A plan is chosen by how many radios it retunes. If a usable plan from the old module is as small, it's
-  taken when it switches fewer off, or as many and retunes fewer twice. No other ties are compared.
+- Where rings overlap, the number of radios switched off isn't always the least possible.
 - New cells are switched on last.
 - If a cell is read more than once at a spot, its strongest reading counts.
 - A live radio outside the band, a locked cell with no channel, a name that's listed twice and a

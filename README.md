@@ -37,7 +37,8 @@ stand-in for the real module (see NOTES.md), and again in src/survey.stet, which
 
 ## Output
 Do the steps one at a time. Where radios wait for each other in a ring, one of them moves to a spare
-channel for a while, or is switched off if none of them has one.
+channel for a while, or is switched off if none of them has one. A channel is spare if it's clear,
+and waiting there would make no new ring. Another plan of the same size may need fewer outages.
 
 With a few new cells, the search usually shows that no plan retunes fewer radios. With many, it fits
 them one by one, and says that a smaller plan may exist. A made-up factory of 100,000 cells, 643 of
@@ -65,6 +66,8 @@ gives up or takes too long.
 - The printed steps are the ones that were checked, in order, with the right names and channels. A
   step is marked "(temporarily)" exactly when a later one touches the same radio.
 - The line below them names every radio that a step switches off, and no other.
+- Keeping only a cell's strongest reading at each spot doesn't change which cells interfere, or by
+  how much.
 
 ### Checked on every run
 The C module, and the code that builds and orders the plan, aren't proved to get these right. It's
@@ -87,9 +90,11 @@ The C module runs in a sandbox. A plan of its own that clashes or leaves the ban
 - That the search finds a plan that passes, and that it's small when it isn't called the smallest.
   Thousands of small sites are compared with brute force, and 150 crowded floors of 10 to 16 channels
   with a second solver.
-- That a radio only waits on a spare channel or is switched off when no direct order exists.
-- Reading the files and options, the exit codes, and the wording of a refusal, with the cells that
-  it names.
+- That a radio only waits on a spare channel or is switched off when the chosen plan has no direct
+  order, and isn't switched off when one wait on a clear channel would let all the rest move.
+- That a usable old plan of the same size never has fewer outages.
+- Reading the files and options, including which rows belong to one spot.
+- The exit codes, and the wording of a refusal, with the cells that it names.
 - The comparison table, and that the old module hands out channels in list order. test/factory.py
   carries out the printed text on up to 10,000 cells, with its own map and its own list-order plan.
   For the old module's radios that are retuned twice or switched off, it has exact figures on one
