@@ -13,8 +13,8 @@
   is printed, or a usable one of that size from the old module if it has fewer outages, or as many and
   fewer radios retuned twice. On 1,698 crowded floors of 25 cells, 224 plans switched a radio off, and
   for 105 of those another plan of the same size needed no outage. Finding it takes a longer search.
-- **Should two radios step aside to save one outage?** Today only one radio of a ring does, and only
-  for one ring at a time. On 8 of those floors, more waiting would have avoided the outage.
+- **Should two radios step aside to save one outage?** Today each ring is broken by one radio of its
+  own. On 8 more of those floors, the same plan needed no outage if more radios stepped aside.
 - **Are there halls where many cells all interfere, in a band with none to spare?** The search is
   weak there. With 17 cells 3 channels apart in 49 channels and one of them locked, it gives up even at
   `--effort 40`, though moving 15 radios down by one is a plan. With 9 such cells in 24 channels, it
