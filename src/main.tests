@@ -132,3 +132,101 @@ test "a spot whose name has a stray no-break space doesn't hide a clash" with sc
   expect retune("a,1,\nb,,", "--channels 4", "spot,cell,dbm\ndock,a,-50\ndock\u{a0},b,-50")
     == refusal(2, "survey: line 3: this spot's name is written differently on line 2")
 }
+
+test "no radio is switched off if another plan is as small and needs no outage" with scenarios {
+  survey = """
+    spot,cell,dbm
+    line,press,-50
+    line,welding,-65
+    gantry,crane,-50
+    gantry,assembly,-65
+    booth,welding,-50
+    booth,assembly,-75
+    """
+  expect retune("press,2,\ncrane,2,yes\nwelding,4,\nassembly,,", "--channels 4", survey)
+    == CommandResult {
+      stdout: """
+        1. Retune press from channel 2 to 1
+        2. Retune welding from channel 4 to 3
+        3. Switch on new cell assembly on channel 4
+
+        No radio has to be switched off.
+        No plan retunes fewer radios.
+
+                                         This plan  Old module
+        Radios retuned                           2           3
+        Radios retuned twice                     0           0
+        Radios switched off temporarily          0           0
+        Locked radios disturbed                  0           1
+        Cells left without a channel             0           0
+
+        """,
+    }
+}
+
+test "no radio is retuned twice if another plan is as small and retunes each once" with scenarios {
+  survey = """
+    spot,cell,dbm
+    bay,paint,-50
+    bay,dock,-75
+    booth,paint,-50
+    booth,stores,-65
+    gantry,crane,-50
+    gantry,stores,-65
+    """
+  expect retune("paint,1,\ndock,3,\ncrane,3,yes\nstores,,", "--channels 3", survey)
+    == CommandResult {
+      stdout: """
+        1. Retune dock from channel 3 to 2
+        2. Retune paint from channel 1 to 3
+        3. Switch on new cell stores on channel 1
+
+        No radio has to be switched off.
+        No plan retunes fewer radios.
+
+                                         This plan  Old module
+        Radios retuned                           2           2
+        Radios retuned twice                     0           0
+        Radios switched off temporarily          0           0
+        Locked radios disturbed                  0           1
+        Cells left without a channel             0           0
+
+        """,
+    }
+}
+
+test "an outage stays if it would take another retuning to save it" with scenarios {
+  survey = """
+    spot,cell,dbm
+    bay,press,-50
+    bay,dock,-75
+    line-1,press,-50
+    line-1,welding,-65
+    line-2,press,-50
+    line-2,assembly,-65
+    gate,dock,-50
+    gate,assembly,-65
+    booth,welding,-50
+    booth,assembly,-75
+    """
+  expect retune("press,2,\ndock,3,\nwelding,4,\nassembly,,", "--channels 4", survey)
+    == CommandResult {
+      stdout: """
+        1. Switch off press (temporarily)
+        2. Retune welding from channel 4 to 2
+        3. Switch press back on, on channel 4
+        4. Switch on new cell assembly on channel 1
+
+        Switched off temporarily: press
+        No plan retunes fewer radios.
+
+                                         This plan  Old module
+        Radios retuned                           2           3
+        Radios retuned twice                     0           0
+        Radios switched off temporarily          1           0
+        Locked radios disturbed                  0           0
+        Cells left without a channel             0           0
+
+        """,
+    }
+}

@@ -256,3 +256,36 @@ test "large plans on such floors are the smallest when they're said to be" {
   expect retuned_by(site, found.steps) == fewest and found.fewest_possible == fewest
   expect has_plan_within(site, fewest) and not has_plan_within(site, fewest - 1)
 }
+
+test "two hundred sites that each need no outage get none" {
+  var cells = List<site.Cell>(), pairs = List<(Size, Size, legacy.Gap)>()
+  for _ in 0..200 {
+    at = cells.size
+    cells.extend([live(2), locked(2), live(4), new_cell()])
+    pairs.extend([(at, at + 2, 2), (at + 1, at + 3, 2), (at + 2, at + 3, 1)])
+  }
+
+  copies = site_of(4, cells, pairs)
+  expect harm(copies, plan_alone(copies, usual_effort).steps) == (400, 0, 600)
+}
+
+// The locks leave the new cell only channel 3, and its rival only 8. The radio that's on 8 has one
+// rival, so the search for the smallest plan only tries it on 1 to 6, where it would be in a ring.
+test "a radio goes to a high channel if that saves retuning it twice" {
+  site = site_of(
+    11,
+    [new_cell(), live(3), live(8), locked(1), locked(4), locked(6), locked(11)],
+    [
+      (0, 1, 1),
+      (1, 2, 3),
+      (0, 3, 2),
+      (0, 5, 3),
+      (0, 6, 3),
+      (1, 3, 2),
+      (1, 4, 1),
+      (1, 5, 2),
+      (1, 6, 3),
+    ],
+  )
+  expect plan_alone(site, usual_effort).steps == [tune(2, 11), tune(1, 8), tune(0, 3)]
+}
