@@ -34,6 +34,10 @@ pub fn random_floor(seed: Int, min_cells: Size, max_cells: Size) -> Site {
 }
 
 pub fn has_plan_within(site: Site, retunings: Int) -> Bool {
+  any_plan_within(site, retunings, _ => true)
+}
+
+pub fn any_plan_within(site: Site, retunings: Int, is_wanted: fn([Channel?]) -> Bool) -> Bool {
   choices = site.cells.map(cell => {
     if cell.is_locked and cell.channel is some(home) {
       span(home, home)
@@ -42,21 +46,28 @@ pub fn has_plan_within(site: Site, retunings: Int) -> Bool {
     }
   })
 
-  can_finish(site, choices, List.filled_by(choices.size, cell => Size(cell)), retunings)
+  can_finish(site, choices, List.filled_by(choices.size, cell => Size(cell)), retunings, is_wanted)
 }
 
 // The channels from `low` to `high`, with a bit for each.
 fn span(low: Int, high: Int) -> u64 { (u64(2) << high) - (u64(1) << max(low, 1)) }
 
 // Tries each channel that's left for an open cell, and crosses off what that rules out for others.
-fn can_finish(site: Site, choices: [u64], open: [Size], retunings: Int) -> Bool {
+fn can_finish(
+  site: Site,
+  choices: [u64],
+  open: [Size],
+  retunings: Int,
+  is_wanted: fn([Channel?]) -> Bool,
+) -> Bool {
   var homeless = 0
   for index, cell in site.cells {
     if cell.channel is some(home) and (choices[index] & span(home, home)) == 0 { homeless += 1 }
   }
 
   if homeless > retunings { return false }
-  next = open.min_by(cell => choices[cell].count_ones()) else return true
+  next = open.min_by(cell => choices[cell].count_ones())
+    else return is_wanted(choices.map(only => Channel.of(only.trailing_zeros())))
   for channel in 1..=site.channel_count {
     if (choices[next] & span(channel, channel)) == 0 { continue }
     var left = copy choices
@@ -70,7 +81,9 @@ fn can_finish(site: Site, choices: [u64], open: [Size], retunings: Int) -> Bool 
       }
     }
 
-    if can_finish(site, left, open.filter(cell => cell != next), retunings) { return true }
+    if can_finish(site, left, open.filter(cell => cell != next), retunings, is_wanted) {
+      return true
+    }
   }
 
   false

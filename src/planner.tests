@@ -1,5 +1,5 @@
 import random
-import ./floors { has_plan_within, random_floor }
+import ./floors { any_plan_within, has_plan_within, random_floor }
 import ./samples { all_plans, live, locked, new_cell, random_site, site_of, tune }
 
 // Plans with no help from the old module.
@@ -288,4 +288,35 @@ test "a radio goes to a high channel if that saves retuning it twice" {
     ],
   )
   expect plan_alone(site, usual_effort).steps == [tune(2, 11), tune(1, 8), tune(0, 3)]
+}
+
+fn harm_of_plan(site: Site, target: [Channel?]) -> (Int, Int, Int) {
+  harm(site, order.working_order(site, target))
+}
+
+test "no plan of a small site is gentler than the one that's chosen" {
+  set_time_limit(60s)
+  var rng = random.new(12), choices = 0
+  for _ in 0..4_000 {
+    site = random_site(edit rng, rng.between(3, 6), rng.between(3, 6))
+    harms = all_plans(site).map(target => harm_of_plan(site, target))
+    least = harms.min() else continue
+    expect harm(site, plan_alone(site, usual_effort).steps) == least
+    if harms.any(other => other.0 == least.0 and other != least) { choices += 1 }
+  }
+
+  expect choices > 100
+}
+
+test "the second solver finds no gentler plan for a floor with 10 to 16 channels" {
+  set_time_limit(60s)
+  var unavoidable = 0
+  for seed in 0..400 {
+    site = random_floor(seed, 10, 14)
+    ours = harm(site, (plan_alone(site, floor_effort) catch _ { continue }).steps)
+    expect not any_plan_within(site, ours.0, target => harm_of_plan(site, target) < ours)
+    if ours.1 > 0 { unavoidable += 1 }
+  }
+
+  expect unavoidable > 10
 }
