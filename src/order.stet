@@ -15,22 +15,8 @@ type Work {
 // for good, which only the old module's plans ask for.
 pub fn working_order(site: Site, target: [Channel?]) -> List<Step> {
   var work = Work { site, target, live: site.channels() }
-  changed =
-    List.filled_by(target.size, cell => cell).filter(cell => target[cell] != work.live[cell])
-  movers = changed.filter(cell => site.cells[cell].channel is not none)
-  for cell in movers {
-    count = site.rivals[cell].count(rival => work.waits_for(cell, rival))
-    work.blockers[cell] = count
-    if count == 0 { work.ready.push_back(cell) }
-  }
-
-  work.move_ready_radios()
-  for cell in movers {
-    while work.blockers.has(cell) {
-      work.break_ring(work.ring_ahead_of(cell))
-      work.move_ready_radios()
-    }
-  }
+  changed = site.cells_where(cell => target[cell] != work.live[cell])
+  work.move_all(changed.filter(cell => site.cells[cell].channel is not none))
 
   // New cells come last, when nothing is in their way.
   for cell in changed {
@@ -38,6 +24,38 @@ pub fn working_order(site: Site, target: [Channel?]) -> List<Step> {
   }
 
   work.steps
+}
+
+// The steps that `working_order` gives just these radios, in a time that doesn't grow with the
+// site. A mover's rivals that also move have to be among them. `live` is room to work in, and holds
+// `site.channels()` before and after.
+pub fn steps_of(
+  site: Site,
+  target: [Channel?],
+  movers: [Size],
+  edit live: List<Channel?>,
+) -> List<Step> {
+  var work = Work { site, target, live: replace(edit live, []) }
+  work.move_all(movers.sorted())
+  live = take work.live
+  for cell in movers { live[cell] = site.cells[cell].channel }
+  work.steps
+}
+
+fn Work.move_all(edit self, movers: [Size]) {
+  for cell in movers {
+    count = @site.rivals[cell].count(rival => @waits_for(cell, rival))
+    @blockers[cell] = count
+    if count == 0 { @ready.push_back(cell) }
+  }
+
+  @move_ready_radios()
+  for cell in movers {
+    while @blockers.has(cell) {
+      @break_ring(@ring_ahead_of(cell))
+      @move_ready_radios()
+    }
+  }
 }
 
 fn Work.waits_for(self, cell: Size, rival: Rival) -> Bool {

@@ -117,3 +117,25 @@ test "no radio is switched off when one wait on a clear channel would let all th
 
   expect outages > 1_000
 }
+
+test "radios that are ordered apart from the rest get the same steps as in the whole plan" {
+  var rng = random.new(13), splits = 0
+  for _ in 0..150 {
+    site = random_site(edit rng, 6, 3)
+    for target in all_plans(site) {
+      var live = site.channels()
+      movers = site.cells_where(cell => live[cell] is not none and live[cell] != target[cell])
+      var linked = Set.of([rng.choice(movers) else continue])
+      for _ in movers {
+        linked.extend(movers.filter(cell => site.rivals[cell].any(rival => linked.has(rival.cell))))
+      }
+
+      steps = steps_of(site, target, linked.keys(), edit live)
+      expect steps == working_order(site, target).filter(step => linked.has(step.cell))
+      expect live == site.channels()
+      if linked.size < min(movers.size, steps.size) { splits += 1 }
+    }
+  }
+
+  expect splits > 50
+}
