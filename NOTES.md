@@ -9,10 +9,6 @@
   refused, even a more cautious one. If it has further rules, src/survey.stet has to learn them.
 - **Is disruption counted in radios or in machines?** In radios, as the title says. Every radio
   counts the same.
-- **Should ties between plans go to the one that switches fewest off?** Today the first smallest plan
-  is printed, or a usable one of that size from the old module if it has fewer outages, or as many and
-  fewer radios retuned twice. On 1,698 crowded floors of 25 cells, 224 plans switched a radio off, and
-  for 105 of those another plan of the same size needed no outage. Finding it takes a longer search.
 - **Should two radios step aside to save one outage?** Today each ring is broken by one radio of its
   own. On 8 more of those floors, the same plan needed no outage if more radios stepped aside.
 - **Are there halls where many cells all interfere, in a band with none to spare?** The search is
@@ -36,6 +32,7 @@
 5. Few radios are retuned, and never more than in a usable plan from the old module.
 6. I'm only told that a plan is the smallest, or that there is none, when that's true.
 7. Nothing is planned on an interference map that disagrees with the survey.
+8. Saving an outage or a second retuning never makes a plan retune more radios.
 
 ## Other rules
 - The same input and effort always give the same plan, since effort is counted and not timed.

@@ -38,7 +38,11 @@ stand-in for the real module (see NOTES.md), and again in src/survey.stet, which
 ## Output
 Do the steps one at a time. Where radios wait for each other in a ring, one of them moves to a spare
 channel for a while, or is switched off if none of them has one. A channel is spare if it's clear,
-and waiting there would make no new ring. Another plan of the same size may need fewer outages.
+and waiting there would make no new ring.
+
+Among plans that retune equally few radios, it chooses one that switches the fewest off, and then one
+that retunes the fewest twice. That search stops after a second or two, times `--effort`. If it's cut
+short, the gentlest plan that it found is printed, and nothing says that a gentler one may exist.
 
 With a few new cells, the search usually shows that no plan retunes fewer radios. With many, it fits
 them one by one, and says that a smaller plan may exist. A made-up factory of 100,000 cells, 643 of

@@ -60,6 +60,9 @@ pub fn Board.is_retuning(self, cell: Size, channel: Channel?) -> Bool {
   channel is not none and @home(cell) is not none and channel != @home(cell)
 }
 
+pub fn Board.is_away(self, cell: Size) -> Bool { @is_retuning(cell, @channels[cell]) }
+pub fn Board.is_new(self, cell: Size) -> Bool { @home(cell) is none }
+
 pub fn Board.set(edit self, cell: Size, channel: Channel?) {
   @retuned += Int(@is_retuning(cell, channel)) - Int(@is_retuning(cell, @channels[cell]))
   @channels[cell] = channel
@@ -70,6 +73,7 @@ pub fn Board.send_home(edit self, cells: [Size]) -> List<Size> {
   proved require @are_lifted(cells)
   claim @are_lifted(result) and every cell in result { cells.has(cell) }
   claim if old @has_locks_at_home() { @has_locks_at_home() }
+  claim every other, was in old @channels { @channels[other] == was or cells.has(other) }
 
   var left = List<Size>()
   for at, cell in cells {
@@ -144,7 +148,8 @@ spec fn Offer.is_priced(
 }
 
 // `toll` gives the price of lifting a rival, or none if it has to stay where it is.
-pub fn Board.offers(self, cell: Size, toll: fn(Size) -> Size?) -> List<Offer> {
+// `up_to` asks for the channels up to there, even if they're higher than a smallest plan needs.
+pub fn Board.offers(self, cell: Size, toll: fn(Size) -> Size?, up_to: Size = 0) -> List<Offer> {
   require cell < @channels.size
   spec rivals = @site.rivals[cell]
   claim every offer in result {
@@ -158,7 +163,7 @@ pub fn Board.offers(self, cell: Size, toll: fn(Size) -> Size?) -> List<Offer> {
     }
   }
 
-  highest = @highest_needed(cell)
+  highest = max(@highest_needed(cell), min(up_to, @site.channel_count))
   var offers = List.filled_by(highest, index => Offer { channel: index + 1, price: 0 })
   if @home(cell) is some(home) and home > highest { offers.push(Offer { channel: home, price: 0 }) }
 

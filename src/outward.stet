@@ -18,7 +18,7 @@ pub type Outcome =
   | needs_at_least(Int)  // It reached a limit, having ruled out any fewer retunings.
 
 // `is_paid` says that the cell's retuning has been counted already.
-data Lifted { cell: Size, is_paid: Bool }
+pub data Lifted { cell: Size, is_paid: Bool }
 
 type Search {
   effort: Int,
@@ -156,7 +156,7 @@ fn Search.place_all(
 }
 
 // Gives the cell this channel. Returns the rivals that it lifts, with the channels that they had.
-fn displace(edit board: Board, cell: Size, channel: Channel) -> List<(Size, Channel?)> {
+pub fn displace(edit board: Board, cell: Size, channel: Channel) -> List<(Size, Channel?)> {
   claim is_displaced(old board, board, cell, channel)
   claim result.map(each => each.0) == blockers(old board, cell, channel)
   claim every each in result { each.1 == channel_in(old board.channels, each.0) }
@@ -176,7 +176,7 @@ fn displace(edit board: Board, cell: Size, channel: Channel) -> List<(Size, Chan
 }
 
 // Undoes `displace`.
-fn put_back(
+pub fn put_back(
   edit board: Board,
   cell: Size,
   moved: [(Size, Channel?)],
@@ -201,7 +201,7 @@ fn put_back(
 }
 
 // The cells that are waiting once the one at `index` has displaced its rivals.
-fn next_in_line(lifted: [Lifted], index: Size, moved: [(Size, Channel?)]) -> List<Lifted> {
+pub fn next_in_line(lifted: [Lifted], index: Size, moved: [(Size, Channel?)]) -> List<Lifted> {
   claim result == lifted.swap_removed(index) + as_paid(moved.map(each => each.0))
 
   var rest = copy lifted
@@ -232,7 +232,7 @@ fn Search.hardest_to_place(
     }
 
     @effort -= board.work_of_offers(each.cell)
-    offers = @priced_offers(board, each)
+    offers = priced_offers(board, @is_pinned, each)
     affordable = offers.count(offer => offer.price <= allowance)
     if affordable < fewest { (hardest, best, fewest) = (index, offers, affordable) }
     if affordable == 0 { break }
@@ -244,14 +244,19 @@ fn Search.hardest_to_place(
 }
 
 // Each price is the number of retunings that the offer adds.
-fn Search.priced_offers(self, board: Board, lifted: Lifted) -> List<Offer> {
-  proved require lifted.cell < board.channels.size == @is_pinned.size
-  claim has_fair_offers(board, @is_pinned, lifted, result)
+pub fn priced_offers(
+  board: Board,
+  is_pinned: [Bool],
+  lifted: Lifted,
+  up_to: Size = 0,
+) -> List<Offer> {
+  proved require lifted.cell < board.channels.size == is_pinned.size
+  claim has_fair_offers(board, is_pinned, lifted, result)
 
   var offers = board.offers(lifted.cell, rival => {
-    if @is_pinned[rival] or board.site.cells[rival].is_locked { return none }
+    if is_pinned[rival] or board.site.cells[rival].is_locked { return none }
     Int(board.channels[rival] == board.home(rival))
-  })
+  }, up_to)
 
   spec unpaid = offers
   prove every offer in offers {
@@ -259,7 +264,7 @@ fn Search.priced_offers(self, board: Board, lifted: Lifted) -> List<Offer> {
   }
 
   prove every channel: Channel {
-    if is_open(board, @is_pinned, lifted.cell, channel) {
+    if is_open(board, is_pinned, lifted.cell, channel) {
       any offer in offers { offer.channel == channel }
     }
   }

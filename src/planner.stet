@@ -8,6 +8,7 @@ import ./outward
 import ./plans { has_no_plan, is_plan, needs_at_least, retunings }
 import ./safety { Step }
 import ./site { Channel, Site }
+import ./soften
 import ./trim
 
 pub data Plan {
@@ -44,16 +45,30 @@ pub fn plan(site: Site, old_plan: [Channel?], effort: Effort) -> Plan {
     succeeds and retunings(site, safety.plan_after(site, result.steps)) <= retunings(site, old_plan)
   }
 
-  (board, fewest_possible) = search(site, old_plan, effort)
-  old_board = Board.of_plan(site, old_plan)
-  var steps = order.working_order(site, board.channels)
-  if old_board?.retuned == board.retuned {
-    old_steps = order.working_order(site, old_plan)
-    if detours(site, old_steps) < detours(site, steps) { steps = old_steps }
+  // Choosing a gentler plan never costs a retuning.
+  claim if succeeds {
+    last search(_, _, _) returned found
+      and retunings(site, safety.plan_after(site, result.steps)) <= found.0.retuned
   }
 
+  var (board, fewest_possible) = search(site, old_plan, effort)
+  old_board = Board.of_plan(site, old_plan)
+  if old_board is some(usable)
+      and usable.retuned == board.retuned
+      and detours(usable) < detours(board) {
+    board = copy usable
+  }
+
+  soften.soften(edit board, effort.overall)
+  steps = order.working_order(site, board.channels)
   if not safety.is_safe(site, steps) { panic("the planner's own steps failed the safety check") }
-  if old_board is some(usable) and disruption.measure(site, steps).retuned > usable.retuned {
+
+  retuned = disruption.measure(site, steps).retuned
+  if retuned > board.retuned {
+    panic("the planner's steps retune more radios than its plan")
+  }
+
+  if old_board is some(usable) and retuned > usable.retuned {
     panic("the planner's steps retune more radios than the old module's plan")
   }
 
@@ -61,8 +76,8 @@ pub fn plan(site: Site, old_plan: [Channel?], effort: Effort) -> Plan {
 }
 
 // What tells two plans of one size apart, worst first.
-fn detours(site: Site, steps: [Step]) -> (Size, Size) {
-  counts = disruption.measure(site, steps)
+fn detours(board: Board) -> (Size, Size) {
+  counts = disruption.measure(board.site, order.working_order(board.site, board.channels))
   (counts.switched_off, counts.retuned_twice)
 }
 

@@ -8,9 +8,7 @@ const group_sizes = [1, 3, 6, 12, 24]
 pub fn trim(edit board: Board, effort: Int) {
   for size in group_sizes {
     for cell in 0..board.channels.size {
-      if board.is_retuning(cell, board.channels[cell]) {
-        refit(edit board, changed_near(board, cell, size), effort)
-      }
+      if board.is_away(cell) { refit(edit board, changed_near(board, cell, size), effort) }
     }
   }
 }

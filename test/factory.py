@@ -198,6 +198,21 @@ def try_trades(cramped, roomy):
     assert ours == theirs == expected, printed
 
 
+def try_copies(count):
+    """In each copy, one smallest plan switches the press off, and another doesn't."""
+    cells, start, locked, spots = [], {}, set(), []
+    for copy in range(count):
+        press, crane, welding, new = (f"{name}{copy}" for name in ("press", "crane", "welding", "new"))
+        cells += [press, crane, welding, new]
+        start |= {press: 2, crane: 2, welding: 4}
+        locked.add(crane)
+        spots += [{press: -50, welding: -65}, {crane: -50, new: -65}, {welding: -50, new: -75}]
+
+    printed = retune(cells, start, locked, spots, 4)
+    ours, _ = carry_out(printed, cells, start, locked, required_gaps(spots), 4)
+    assert ours == Column(2 * count, twice=0, off=0, locked=0, stranded=0), ours
+
+
 def try_probe(samples):
     """A probe that stays at one spot logs the same four cells over and over."""
     cells, start = ["new", "a", "b", "c"], {"a": 2, "b": 5, "c": 10}
@@ -208,6 +223,7 @@ def try_probe(samples):
 
 
 try_trades(cramped=3, roomy=2)
+try_copies(25_000)
 try_probe(samples=24 * 60 * 60)
 assert try_factory(side=7, band=8, seed=1) <= 2
 assert try_factory(side=30, band=9, seed=2) <= 2
