@@ -230,3 +230,39 @@ test "an outage stays if it would take another retuning to save it" with scenari
         """,
     }
 }
+
+fn retune_stores(readings: Str, channels: Int) -> CommandResult {
+  retune("dock,1,\nstores,,", "--channels {channels}", "spot,cell,dbm\n{readings}")
+}
+
+test "nothing is planned for a cell that was never really heard" with scenarios {
+  expect retune_stores("bay,dock,-50\nbay,stores,-120\naisle,stores,-80.5", 4)
+    == refusal(2, "survey: there's no reading of stores at -80 dBm or more")
+}
+
+test "a reading that has lost its minus sign is refused" with scenarios {
+  expect retune_stores("bay,dock,-50\naisle,stores,-55\nbay,stores,75", 4)
+    == refusal(2, "survey: line 4: dbm has to be below 0, such as -67.5")
+  expect retune_stores("bay,dock,-50\nbay,stores,0\naisle,stores,-55", 4)
+    == refusal(2, "survey: line 3: dbm has to be below 0, such as -67.5")
+}
+
+test "one reading of exactly -80 is enough, whatever is beside it" with scenarios {
+  expect retune_stores("bay,dock,-0.5\nbay,stores,-80\nyard,dock,-120\nyard,stores,-120", 2)
+    == CommandResult {
+      stdout: """
+        1. Switch on new cell stores on channel 2
+
+        No radio has to be switched off.
+        No plan retunes fewer radios.
+
+                                         This plan  Old module
+        Radios retuned                           0           0
+        Radios retuned twice                     0           0
+        Radios switched off temporarily          0           0
+        Locked radios disturbed                  0           0
+        Cells left without a channel             0           0
+
+        """,
+    }
+}
