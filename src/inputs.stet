@@ -3,6 +3,7 @@ import csv
 import unicode
 import ./legacy { Reading }
 import ./site { Cell, Channel }
+import ./survey
 
 pub data Mistake { message: Text }
 
@@ -107,6 +108,8 @@ fn Spots.number_of(edit self, name: Str, line: Int) -> Size {
 }
 
 pub fn read_survey(text: Str, cells: [Cell]) -> List<Reading> {
+  claim if succeeds { survey.is_believable(result, cells.size) }
+
   var positions = Map<Str, Size>()
   for position, cell in cells { positions[cell.name] = position }
 

@@ -122,3 +122,26 @@ test "names that a reader can tell apart are different spots" (
   text = "spot,cell,dbm\n{spell(one, 0)},a,-50\n{spell(other, 0)},a,-50"
   expect read_survey(text, [Cell { name: "a" }]).map(reading => reading.spot) == [0, 1]
 }
+
+const levels = ["-120", "-80.01", "-80", "-55", "-0.01", "-0", "0", "75"]
+
+type Level = Int where 0 <= it < 8
+
+test "a survey is refused just if a level is 0 or more, or a cell is always below -80" (
+  rows: List<(Few, Few, Level)>,
+) {
+  cells = List.filled_by(4, cell => Cell { name: "c{cell}" })
+  for sample in [rows, rows.filter(row => row.2 < 5)] {
+    text = "spot,cell,dbm\n"
+      + sample.map(((spot, cell, level)) => "{spot},c{cell},{levels[level]}\n").join("")
+    unheard = [0, 1, 2, 3].first_where(cell => not sample.any(row => row.1 == cell and row.2 >= 2))
+    if sample.find_where(row => row.2 >= 5) is some(at) {
+      expect read_survey(text, cells) fails Mistake { message }
+        and message.starts_with("line {at + 2}: ")
+    } else if unheard is some(cell) {
+      expect read_survey(text, cells) fails Mistake { message } and message.contains(" c{cell}")
+    } else {
+      expect read_survey(text, cells).size == sample.size
+    }
+  }
+}

@@ -54,6 +54,11 @@ fn load_site(options: Options) -> Site {
     any inputs.read_survey(_, _) returned heard { survey.is_map_of(heard, result.pairs) }
   }
 
+  // Nothing is planned on a reading that can't be right, or for a cell that was never really heard.
+  claim if succeeds {
+    any inputs.read_survey(_, _) returned heard { survey.is_believable(heard, result.cells.size) }
+  }
+
   // Both of these compare every two readings at a spot, so repeats would square their time.
   claim before Legacy.interfering_pairs(_, given) { survey.has_no_repeats(given) }
   claim before survey.check_map(given, _) { survey.has_no_repeats(given) }

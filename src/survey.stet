@@ -39,6 +39,14 @@ pub spec fn is_map_of(readings: [Reading], pairs: [Pair]) -> Bool {
     }
 }
 
+// Every level is one that can be measured, and every cell was somewhere strong enough to interfere.
+pub spec fn is_believable(readings: [Reading], cell_count: Int) -> Bool {
+  (every reading in readings { reading.dbm < 0.0 })
+    and every cell in 0..cell_count {
+      any reading in readings { reading.cell == cell and reading.dbm >= -80.0 }
+    }
+}
+
 pub spec fn has_no_repeats(readings: [Reading]) -> Bool {
   readings.all_distinct(reading => (reading.spot, reading.cell))
 }
