@@ -15,9 +15,6 @@
   weak there. With 17 cells 3 channels apart in 49 channels and one of them locked, it gives up even at
   `--effort 40`, though moving 15 radios down by one is a plan. With 9 such cells in 24 channels, it
   gives up in place of saying that there's no plan.
-- **Should readings that look wrong be refused?** Any finite dbm is believed. So 75 for -75 counts as a
-  very strong signal, and a new cell whose only reading is a stand-in such as -120 interferes with
-  nothing, and may be given a neighbor's channel.
 - **Are "Dock" and "dock" ever two places?** It's assumed that they aren't, and the survey is refused.
   Any other misspelling of a spot can't be noticed, and hides the interference there.
 - **What if radios that are already live clash with each other?** The final plan has to keep every
@@ -33,6 +30,7 @@
 6. I'm only told that a plan is the smallest, or that there is none, when that's true.
 7. Nothing is planned on an interference map that disagrees with the survey.
 8. Saving an outage or a second retuning never makes a plan retune more radios.
+9. Nothing is planned for a cell that the survey never really heard.
 
 ## Other rules
 - The same input and effort always give the same plan, since effort is counted and not timed.

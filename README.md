@@ -27,13 +27,16 @@ Both files are CSV with a header row. Other columns are ignored.
 | | |
 |-|-|
 | Cells | `cell,channel,locked`. A new cell's channel is blank. `locked` is `yes`, `no` or blank. The old module hands out channels in this order. |
-| Survey | `spot,cell,dbm`: how strongly a cell was heard at a spot. Every cell needs a reading, including the new ones. |
+| Survey | `spot,cell,dbm`: how strongly a cell was heard at a spot. `dbm` has to be below 0. Every cell, new or live, needs a reading of -80 or more somewhere. |
 | `--channels N` | The band is the channels from 1 to N. |
 | `--effort N` | Search up to N times as long, for a smaller plan or after giving up. |
 
 Two cells interfere if both are heard at one spot. They have to be 3 channels apart if the weaker is
 at -60 dBm or more, 2 from -70, and 1 from -80. These figures are in legacy/chanplan.c, which is a
 stand-in for the real module (see NOTES.md), and again in src/survey.stet, which checks its map.
+
+Any other mistyped reading is believed, such as -7 for -75. A misspelled spot can't be noticed either,
+unless it only differs in case, spacing or encoding. Either mistake can hide interference.
 
 ## Output
 Do the steps one at a time. Where radios wait for each other in a ring, one of them moves to a spare

@@ -3,7 +3,7 @@ import csv
 import unicode
 import ./legacy { Reading }
 import ./site { Cell, Channel }
-import ./survey
+import ./survey { weakest_dbm }
 
 pub data Mistake { message: Text }
 
@@ -116,16 +116,26 @@ pub fn read_survey(text: Str, cells: [Cell]) -> List<Reading> {
   var readings = List<Reading>(), spots = Spots {}
   var is_heard = List.filled(cells.size, false)
   each_row(text, ["spot", "cell", "dbm"], (line, spot_name, name, level) => {
+    invariant is_heard.size == cells.size and every reading in readings { reading.dbm < 0.0 }
+    invariant every cell in 0..cells.size {
+      if is_heard[cell] {
+        any reading in readings { reading.cell == cell and reading.dbm >= -80.0 }
+      }
+    }
+
     spot = spots.number_of(spot_name, line)
     cell = positions.get(name) else fail mistake(line, "{name} isn't in the list of cells")
     dbm = read_level(level) else fail mistake(line, "dbm has to be a number, such as -67.5")
+    if dbm >= 0.0 { fail mistake(line, "dbm has to be below 0, such as -67.5") }
     readings.push(Reading { spot, cell, dbm })
-    is_heard[cell] = true
+    if dbm >= weakest_dbm { is_heard[cell] = true }
   })
 
-  // A cell that wasn't surveyed would seem to interfere with nothing, and be given any channel.
+  // A cell that wasn't really heard would seem to interfere with nothing, and be given any channel.
   if is_heard.find(false) is some(cell) {
-    fail Mistake { message: "there's no reading of {cells[cell].name}" }
+    is_surveyed = readings.any(reading => reading.cell == cell)
+    level = if is_surveyed { " at {weakest_dbm} dBm or more" } else { "" }
+    fail Mistake { message: "there's no reading of {cells[cell].name}{level}" }
   }
 
   readings

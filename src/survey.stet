@@ -3,10 +3,13 @@
 // hide a smaller plan.
 import ./legacy { Pair, Reading }
 
+// A signal that's weaker than this interferes with nothing.
+pub const weakest_dbm = -80.0
+
 // The gap that two cells need if both are heard at one spot at least this strongly. This has to
 // follow the C module if that's replaced by one with other figures.
 fn gap_at(dbm: F64) -> Size {
-  if dbm >= -60.0 { 3 } else if dbm >= -70.0 { 2 } else if dbm >= -80.0 { 1 } else { 0 }
+  if dbm >= -60.0 { 3 } else if dbm >= -70.0 { 2 } else if dbm >= weakest_dbm { 1 } else { 0 }
 }
 
 // The gap that two readings call for between their cells.
@@ -41,10 +44,9 @@ pub spec fn is_map_of(readings: [Reading], pairs: [Pair]) -> Bool {
 
 // Every level is one that can be measured, and every cell was somewhere strong enough to interfere.
 pub spec fn is_believable(readings: [Reading], cell_count: Int) -> Bool {
-  (every reading in readings { reading.dbm < 0.0 })
-    and every cell in 0..cell_count {
-      any reading in readings { reading.cell == cell and reading.dbm >= -80.0 }
-    }
+  (every reading in readings { reading.dbm < 0.0 }) and every cell in 0..cell_count {
+    any reading in readings { reading.cell == cell and reading.dbm >= -80.0 }
+  }
 }
 
 pub spec fn has_no_repeats(readings: [Reading]) -> Bool {
