@@ -266,3 +266,19 @@ test "one reading of exactly -80 is enough, whatever is beside it" with scenario
         """,
     }
 }
+
+// Every one of these cells is heard at one spot, at -55.
+fn retune_hall(cells: [Text], channels: Int) -> CommandResult {
+  rows = cells.map(cell => "hall,{cell.cut(',').0},-55\n").join("")
+  retune(cells.join("\n"), "--channels {channels}", "spot,cell,dbm\n{rows}")
+}
+
+// The radios r1, r2 and so on, 3 channels apart.
+fn radios_from(first: Int, count: Size) -> List<Text> {
+  List.filled_by(count, at => "r{at + 1},{first + 3 * at},")
+}
+
+test "a hall with more cells than the band can hold has no plan" with scenarios {
+  expect retune_hall(radios_from(1, 8) + ["new,,"], 24)
+    == refusal(1, "there's no plan: making room for new needs more channels or fewer locks")
+}
