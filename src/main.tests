@@ -1,4 +1,5 @@
 // These tests run the real main, and the real C module, on a simulated machine.
+import random
 import server/scenarios { CommandResult, run_command }
 
 // A line of cells, each of which interferes with the next: b - a - new - c - d.
@@ -281,4 +282,40 @@ fn radios_from(first: Int, count: Size) -> List<Text> {
 test "a hall with more cells than the band can hold has no plan" with scenarios {
   expect retune_hall(radios_from(1, 8) + ["new,,"], 24)
     == refusal(1, "there's no plan: making room for new needs more channels or fewer locks")
+}
+
+test "a spot's cells are refused just when the band is too small for them" with scenarios {
+  set_time_limit(60s)
+  var rng = random.new(15)
+  for round in 0..60 {
+    (count, gap) = (rng.between(2, 40), rng.between(1, 3))
+    needed = (count - 1) * gap + 1
+    var rows = List<Text>()
+    for cell in 0..count {
+      // Every third round, it's only at other spots that they're strong enough to need that gap.
+      level = -90 + 10 * gap + rng.below(10)
+      rows.push("hall,c{cell},{if round % 3 == 0 { -80 } else { level }}")
+      if round % 3 == 0 {
+        for other in 0..cell {
+          rows.extend(["{other}-{cell},c{other},{level}", "{other}-{cell},c{cell},{level}"])
+        }
+      }
+    }
+
+    // These are heard in the hall too, but too weakly to interfere there.
+    bystanders = rng.below(4)
+    for cell in count..count + bystanders {
+      rows.extend(["hall,c{cell},-81", "{cell},c{cell},-50"])
+    }
+
+    rng.shuffle(edit rows)
+    survey = "spot,cell,dbm\n{rows.join("\n")}"
+    cells = List.filled_by(count + bystanders, cell => "c{cell},,").join("\n")
+    for effort in [1, 1_000_000] {
+      result = retune(cells, "--channels {needed - 1} --effort {effort}", survey)
+      expect result.exit_code == 1 and result.stdout == ""
+    }
+
+    expect retune(cells, "--channels {needed}", survey).exit_code == 0
+  }
 }
