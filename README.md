@@ -51,6 +51,9 @@ With a few new cells, the search usually shows that no plan retunes fewer radios
 them one by one, and says that a smaller plan may exist. A made-up factory of 100,000 cells, 643 of
 them new, took 4 seconds and needed 655 retunings. A band with almost no room takes longer.
 
+If n cells are heard at one spot strongly enough to need a gap of g, and the band has fewer than
+(n - 1) × g + 1 channels, it says that there's no plan, at any size and effort.
+
 | Exit code | |
 |-|-|
 | 0 | The plan was printed. |

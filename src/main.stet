@@ -77,7 +77,7 @@ fn load_site(options: Options) -> Site {
     fail Failure { trouble: :wrong_map, message: report.wrong_map_text(cells, wrong) }
   }
 
-  Site.new(options.channels, cells, pairs)
+  Site.new(options.channels, cells, pairs, survey.cells_by_spot(readings))
 }
 
 spec fn as_plan(answer: [Int]) -> [Channel?] { answer.map(channel => Channel.of(channel)) }

@@ -1,5 +1,6 @@
 // Chooses the final plan and its steps. The searches only propose, and safety.is_safe decides.
 import ./board { Board }
+import ./crowds
 import ./disruption
 import ./jostle
 import ./legacy { Pair }
@@ -99,6 +100,7 @@ fn search(site: Site, old_plan: [Channel?], effort: Effort) -> (Board, Int) {
   claim if is_plan(site, old_plan) { succeeds }
 
   if locked_clash(site) is some(pair) { fail NoPlan.locked_clash(pair) }
+  if crowds.one_too_many(site) is some(cell) { fail NoPlan.impossible(cell) }
 
   var board = Board.new(site)
   lifted = board.send_home(site.cells_where(cell => not site.cells[cell].is_locked))

@@ -14,6 +14,7 @@ pub type Site {
   pub readonly cells: List<Cell>,
   pub readonly pairs: List<Pair>,
   pub readonly rivals: List<List<Rival>>,  // The same pairs, listed under each of their cells.
+  pub readonly spots: List<List<Size>>,  // The cells that are heard at each spot, strongest first.
 }
   claim @rivals.size == @cells.size
   claim every pair in @pairs { is_listed(pair, @rivals) }
@@ -40,7 +41,12 @@ spec fn is_listed(pair: Pair, rivals: [List<Rival>]) -> Bool {
     and rivals[pair.second].has(Rival { cell: pair.first, gap: pair.gap })
 }
 
-pub fn Site.new(channel_count: Channel, take cells: List<Cell>, take pairs: List<Pair>) -> Site {
+pub fn Site.new(
+  channel_count: Channel,
+  take cells: List<Cell>,
+  take pairs: List<Pair>,
+  take spots: List<List<Size>> = [],
+) -> Site {
   proved require pairs.all_distinct(pair => (pair.first, pair.second))
   claim result.channel_count == channel_count
   claim result.cells == old cells and result.pairs == old pairs
@@ -57,7 +63,7 @@ pub fn Site.new(channel_count: Channel, take cells: List<Cell>, take pairs: List
     rivals[pair.second].push(Rival { cell: pair.first, gap: pair.gap })
   }
 
-  Site { channel_count, cells, pairs, rivals }
+  Site { channel_count, cells, pairs, rivals, spots }
 }
 
 pub fn Site.cells_where(self, is_wanted: fn(Size) -> Bool) -> List<Size> {

@@ -79,6 +79,13 @@ pub fn strongest(readings: [Reading]) -> List<Reading> {
   best.map(((spot, cell), dbm) => Reading { spot, cell, dbm })
 }
 
+// The cells that are heard at each spot, strongest first.
+pub fn cells_by_spot(readings: [Reading]) -> List<List<Size>> {
+  readings
+    .group_by(reading => reading.spot)
+    .map((_, heard) => heard.sorted_by(reading => -reading.dbm).map(reading => reading.cell))
+}
+
 // A gap of 0 means that the cells don't interfere.
 pub type Fault = listed_twice | wrong_gap(listed: Size, needed: Size)
 pub data WrongMap { cells: (Size, Size), fault: Fault }

@@ -31,9 +31,18 @@ if [ -w /dev/full ]; then
   expect_text err 'the output is incomplete'
 fi
 
-# 21 cells that all hear each other can't share 20 channels, but there are too many ways to try.
+# 2,000 cells that are heard at one spot can't share 1,999 channels.
+{ echo cell,channel,locked; seq 1999 | sed 's/.*/c&,&,/'; echo c2000,,; } > cells.csv
+{ echo spot,cell,dbm; seq 2000 | sed 's/.*/hall,c&,-75/'; } > survey.csv
+expect_exit 1 "$PROGRAM" cells.csv survey.csv --channels 1999
+expect_text err "there's no plan: making room for c2000"
+
+# Nor can 21 share 20 if each pair has a spot of its own, but there are too many ways to try.
 { echo cell,channel,locked; seq 20 | sed 's/.*/c&,&,/'; echo c21,,; } > cells.csv
-{ echo spot,cell,dbm; seq 21 | sed 's/.*/hall,c&,-75/'; } > survey.csv
+echo spot,cell,dbm > survey.csv
+for a in $(seq 21); do
+  for b in $(seq $((a - 1))); do printf '%s\n' "$a-$b,c$a,-75" "$a-$b,c$b,-75"; done
+done >> survey.csv
 expect_exit 4 "$PROGRAM" cells.csv survey.csv --channels 20
 expect_text err 'no plan was found'
 test ! -s out
