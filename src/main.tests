@@ -319,3 +319,13 @@ test "a spot's cells are refused just when the band is too small for them" with 
     expect retune(cells, "--channels {needed}", survey).exit_code == 0
   }
 }
+
+test "a full hall gets a plan when all of its radios can move down by one" with scenarios {
+  set_time_limit(60s)
+  count = each(10, 15)
+  top = 3 * count + 4
+  printed = retune_hall(radios_from(2, count) + ["fixed,{top},yes", "new,,"], top).stdout
+  expect printed.contains("\n{count + 1}. Switch on new cell new on channel ")
+  expect printed.contains("\nNo radio has to be switched off.\n")
+  expect printed.contains("\nRadios retuned                          {count}  ")
+}
