@@ -1,5 +1,6 @@
 import random
 import ./floors { any_plan_within, has_plan_within, random_floor }
+import ./halls { fewest_in_hall, random_hall }
 import ./samples { all_plans, live, locked, new_cell, random_site, site_of, tune }
 
 // Plans with no help from the old module.
@@ -319,4 +320,28 @@ test "the second solver finds no gentler plan for a floor with 10 to 16 channels
   }
 
   expect unavoidable > 10
+}
+
+test "counting a hall's retunings agrees with brute force" {
+  var rng = random.new(16)
+  for _ in 0..200 {
+    hall = random_hall(edit rng, rng.between(1, 3), rng.between(1, 2))
+    expect fewest_in_hall(hall) == fewest_retunings(hall)
+  }
+}
+
+test "a hall that has a plan gets one with no detour, and the smallest if one cell is new" {
+  set_time_limit(120s)
+  var rng = random.new(17), long_rows = 0
+  for _ in 0..200 {
+    new_count = [1, 1, 2, 3][rng.below(4)]
+    hall = random_hall(edit rng, rng.between(4, 30), new_count)
+    fewest = fewest_in_hall(hall) else continue
+    (retuned, outages, step_count) = harm(hall, plan_alone(hall, floor_effort).steps)
+    expect outages == 0 and step_count == retuned + new_count
+    expect retuned == fewest or new_count > 1
+    if fewest >= 10 { long_rows += 1 }
+  }
+
+  expect long_rows > 20
 }
