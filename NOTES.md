@@ -11,9 +11,6 @@
   counts the same.
 - **Should two radios step aside to save one outage?** Today each ring is broken by one radio of its
   own. On 8 more of those floors, the same plan needed no outage if more radios stepped aside.
-- **Are there halls where many cells all interfere, in a band with none to spare?** The search is
-  weak there. With 17 cells 3 channels apart in 49 channels and one of them locked, it gives up even at
-  `--effort 40`, though moving 15 radios down by one is a plan.
 - **Are "Dock" and "dock" ever two places?** It's assumed that they aren't, and the survey is refused.
   Any other misspelling of a spot can't be noticed, and hides the interference there.
 - **What if radios that are already live clash with each other?** The final plan has to keep every

@@ -52,7 +52,9 @@ them one by one, and says that a smaller plan may exist. A made-up factory of 10
 them new, took 4 seconds and needed 655 retunings. A band with almost no room takes longer.
 
 If n cells are heard at one spot strongly enough to need a gap of g, and the band has fewer than
-(n - 1) × g + 1 channels, it says that there's no plan, at any size and effort.
+(n - 1) × g + 1 channels, it says that there's no plan, at any size and effort. In an open hall with
+just enough room, it slides the radios along the band to make a place. Harder sites may still make it
+give up, such as a crowded floor with mixed gaps, or a hall where only the locks leave no plan.
 
 | Exit code | |
 |-|-|

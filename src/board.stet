@@ -103,7 +103,7 @@ pub fn Board.in_the_way(self, cell: Size, channel: Channel) -> List<Size> {
 
 // Wherever its rivals are, one of the channels up to this is clear, unless the band ends first. So
 // a higher one is never needed, and a wide band costs no more to search than a narrow one.
-fn Board.highest_needed(self, cell: Size) -> Channel {
+pub fn Board.highest_needed(self, cell: Size) -> Channel {
   min(@site.channel_count, @site.rivals[cell].size * (2 * widest_gap - 1) + 1)
 }
 

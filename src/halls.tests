@@ -31,7 +31,9 @@ pub fn random_hall(edit rng: random.Rng, radio_count: Size, new_count: Size) -> 
 pub fn fewest_in_hall(hall: Site) -> Int? {
   gap = hall.pairs[0].gap
   radios = hall.cells.filter_map(cell => cell.channel.map(home => (home, cell.is_locked))).sorted()
-  posts: List<(Int, Bool)> = [(1 - gap, true)] + radios.map(each => (Int(each.0), each.1)) + [(hall.channel_count + gap, true)]
+  posts: List<(Int, Bool)> = [(1 - gap, true)]
+    + radios.map(each => (Int(each.0), each.1))
+    + [(hall.channel_count + gap, true)]
 
   // For each post that stays and each number of retunings below it, the most cells that fit there.
   var most = List.filled(posts.size, Map<Int, Int>())
@@ -50,5 +52,7 @@ pub fn fewest_in_hall(hall: Site) -> Int? {
     most[high] = reached
   }
 
-  most[posts.size - 1].filter_map((retuned, held) => if held >= hall.cells.size { retuned } else { none }).min()
+  most[posts.size - 1]
+    .filter_map((retuned, held) => if held >= hall.cells.size { retuned } else { none })
+    .min()
 }

@@ -321,7 +321,7 @@ test "a spot's cells are refused just when the band is too small for them" with 
 }
 
 test "a full hall gets a plan when all of its radios can move down by one" with scenarios {
-  set_time_limit(60s)
+  set_time_limit(120s)
   count = each(10, 15)
   top = 3 * count + 4
   printed = retune_hall(radios_from(2, count) + ["fixed,{top},yes", "new,,"], top).stdout

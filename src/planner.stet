@@ -9,6 +9,7 @@ import ./outward
 import ./plans { has_no_plan, is_plan, needs_at_least, retunings }
 import ./safety { Step }
 import ./site { Channel, Site }
+import ./slide
 import ./soften
 import ./trim
 
@@ -54,11 +55,14 @@ pub fn plan(site: Site, old_plan: [Channel?], effort: Effort) -> Plan {
 
   var (board, fewest_possible) = search(site, old_plan, effort)
   old_board = Board.of_plan(site, old_plan)
-  if old_board is some(usable)
-      and usable.retuned == board.retuned
-      and detours(usable) < detours(board) {
+  if old_board is some(usable) and usable.retuned == board.retuned and rank(usable) < rank(board) {
     board = copy usable
   }
+
+  // In a hall, the searches tend to shuffle radios that only had to slide along.
+  var slid = copy board
+  slide.redo(edit slid, effort.overall)
+  if rank(slid) < rank(board) { board = slid }
 
   soften.soften(edit board, effort.overall)
   steps = order.working_order(site, board.channels)
@@ -76,10 +80,10 @@ pub fn plan(site: Site, old_plan: [Channel?], effort: Effort) -> Plan {
   Plan { steps, fewest_possible }
 }
 
-// What tells two plans of one size apart, worst first.
-fn detours(board: Board) -> (Size, Size) {
+// The better of two plans has the lower rank.
+fn rank(board: Board) -> (Int, Int, Int) {
   counts = disruption.measure(board.site, order.working_order(board.site, board.channels))
-  (counts.switched_off, counts.retuned_twice)
+  (board.retuned, counts.switched_off, counts.retuned_twice)
 }
 
 fn locked_clash(site: Site) -> Pair? {
@@ -114,7 +118,20 @@ fn search(site: Site, old_plan: [Channel?], effort: Effort) -> (Board, Int) {
   }
 
   left = fit_one_by_one(edit board, lifted, effort.local)
-  is_full = jostle.fit(edit board, left, effort.overall)
+  before_jostling = copy board
+  var is_full = jostle.fit(edit board, left, effort.overall), trim_effort = effort.local
+  if not is_full {
+    board = before_jostling
+    stuck = slide.fit(edit board, left, effort.overall)
+    is_full = stuck.size < left.size and jostle.fit(edit board, stuck, effort.overall)
+
+    // In a hall, every search for a smaller plan runs to its limit, so they have to share one.
+    search_count = trim.group_sizes.size * board.retuned + 1
+    if is_full {
+      trim_effort = min(effort.local, effort.overall / search_count)
+    }
+  }
+
   if Board.of_plan(site, old_plan) is some(usable)
       and (not is_full or usable.retuned < board.retuned) {
     board = usable
@@ -122,7 +139,7 @@ fn search(site: Site, old_plan: [Channel?], effort: Effort) -> (Board, Int) {
     fail NoPlan.gave_up
   }
 
-  trim.trim(edit board, effort.local)
+  trim.trim(edit board, trim_effort)
   (board, fewest_possible)
 }
 

@@ -3,7 +3,7 @@ import ./board { Board }
 import ./outward
 
 // Small groups come first, since they're quick to search and make the larger ones smaller.
-const group_sizes = [1, 3, 6, 12, 24]
+pub const group_sizes = [1, 3, 6, 12, 24]
 
 pub fn trim(edit board: Board, effort: Int) {
   for size in group_sizes {
@@ -14,20 +14,19 @@ pub fn trim(edit board: Board, effort: Int) {
 }
 
 // The nearest new or retuned cells that are linked to `start` through each other, and it too.
-fn changed_near(board: Board, start: Size, size: Int) -> List<Size> {
+pub fn changed_near(board: Board, start: Size, size: Int) -> List<Size> {
   claim result.all_distinct(cell => cell)
 
-  var group: List<Size> = [start], next = 0
-  while next < group.size < size {
-    for rival in board.site.rivals[group[next]] {
+  var group = Set.of([start]), queue = Deque<Size>()
+  queue.push_back(start)
+  while group.size < size and queue.pop_front() is some(cell) {
+    for rival in board.site.rivals[cell] {
       is_changed = board.channels[rival.cell] != board.home(rival.cell)
-      if is_changed and group.size < size { group.push_unique(rival.cell) }
+      if is_changed and group.size < size and group.add(rival.cell) { queue.push_back(rival.cell) }
     }
-
-    next += 1
   }
 
-  group
+  group.keys()
 }
 
 // Undoes the group's changes and searches again, but keeps them unless that finds fewer.

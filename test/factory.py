@@ -213,6 +213,17 @@ def try_copies(count):
     assert ours == Column(2 * count, twice=0, off=0, locked=0, stranded=0), ours
 
 
+def try_hall(count):
+    """All of the radios have to move to make room for the new cell, below a locked one."""
+    band = 3 * count + 4
+    start = {f"r{at}": 2 + 3 * at for at in range(count)} | {"fixed": band}
+    cells = sorted(start) + ["new"]
+    spots = [dict.fromkeys(cells, -55)]
+    printed = retune(cells, start, {"fixed"}, spots, band)
+    ours, _ = carry_out(printed, cells, start, {"fixed"}, required_gaps(spots), band)
+    assert ours == Column(count, twice=0, off=0, locked=0, stranded=0), ours
+
+
 def try_probe(samples):
     """A probe that stays at one spot logs the same four cells over and over."""
     cells, start = ["new", "a", "b", "c"], {"a": 2, "b": 5, "c": 10}
@@ -224,6 +235,7 @@ def try_probe(samples):
 
 try_trades(cramped=3, roomy=2)
 try_copies(25_000)
+try_hall(200)
 try_probe(samples=24 * 60 * 60)
 assert try_factory(side=7, band=8, seed=1) <= 2
 assert try_factory(side=30, band=9, seed=2) <= 2

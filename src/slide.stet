@@ -1,0 +1,117 @@
+// Makes room for a cell by sliding its rivals away from it, like books on a shelf.
+//
+// Rivals keep their order in the band, so there's little to choose, however many have to move, and
+// none ends up waiting in a ring. That suits a hall where all the cells hear each other, in which
+// the other searches get lost among the orders that they could be in.
+import ./board { Board }
+import ./site { Channel }
+import ./trim
+
+// A new channel for each of some cells.
+type Moves = Map<Size, Channel>
+
+// Returns the cells that it couldn't fit.
+pub fn fit(edit board: Board, cells: [Size], effort: Int) -> List<Size> {
+  var left = List<Size>(), effort_left = effort
+  for done, cell in cells {
+    if cheapest_slide(board, cell, cells.size - done, edit effort_left) is some(moves) {
+      for moved, channel in moves { board.set(moved, channel) }
+    } else {
+      left.push(cell)
+    }
+  }
+
+  left
+}
+
+// Undoes each group of linked changes in a finished plan, and slides its cells in instead, if that
+// retunes no more radios.
+pub fn redo(edit board: Board, effort: Int) {
+  var is_tried = List.filled(board.channels.size, false), effort_left = effort
+  for cell in 0..board.channels.size {
+    if is_tried[cell] or not board.is_away(cell) { continue }
+    group = trim.changed_near(board, cell, board.channels.size)
+    for member in group { is_tried[member] = true }
+    redo_group(edit board, group, edit effort_left)
+  }
+}
+
+fn redo_group(edit board: Board, group: [Size], edit effort: Int) {
+  proved require group.all_distinct(cell => cell)
+
+  var undo = group.map(cell => (cell, board.channels[cell]))
+  retuned_before = board.retuned
+  for cell in group { board.set(cell, none) }
+
+  var lifted = board.send_home(group)
+  while lifted.last() is some(cell) {
+    moves = cheapest_slide(board, cell, lifted.size, edit effort) else break
+    for moved, channel in moves {
+      undo.push((moved, board.channels[moved]))
+      board.set(moved, channel)
+    }
+
+    _ = lifted.pop()
+  }
+
+  if lifted.is_empty() and board.retuned <= retuned_before { return }
+  for (cell, channel) in reverse undo { board.set(cell, channel) }
+}
+
+// The moves that put the cell on the board with the fewest retunings. Once it has found any, it
+// leaves an equal share of the effort to each of the `cell_count` cells that are to be fitted.
+fn cheapest_slide(board: Board, cell: Size, cell_count: Int, edit effort: Int) -> Moves? {
+  held_back = effort - effort / cell_count
+  var best: Moves? = none, fewest = Int.max_value()
+  for channel in 1..=board.highest_needed(cell) {
+    for do_ties_rise in [true, false] {
+      if effort <= if best is none { 0 } else { held_back } { return best }
+
+      moves = slide_from(board, cell, channel, do_ties_rise, edit effort) else continue
+      retuned = moves.count((moved, to) => board.is_retuning(moved, to))
+        - moves.count((moved, _) => board.is_away(moved))
+      if retuned < fewest { (best, fewest) = (moves, retuned) }
+    }
+  }
+
+  best
+}
+
+// Puts the cell on this channel. The rivals above it rise just far enough, and so do theirs in
+// turn, while those below it sink. Returns none if that pushes on a lock or the end of the band.
+fn slide_from(
+  board: Board,
+  cell: Size,
+  channel: Channel,
+  do_ties_rise: Bool,
+  edit effort: Int,
+) -> Moves? {
+  var moves = Moves(), pushing = Deque<(Size, Channel)>()
+  moves[cell] = channel
+  pushing.push_back((cell, channel))
+  while pushing.pop_front() is some((pusher, to)) {
+    effort -= 50 + 2 * board.site.rivals[pusher].size
+    from = board.channels[pusher] else channel
+    for rival in board.site.rivals[pusher] {
+      was = board.channels[rival.cell] else continue
+      rises = was > from or (was == from and do_ties_rise)
+      distance = if rises { was - to } else { to - was }
+      if distance >= rival.gap { continue }
+
+      wanted = if rises { to + rival.gap } else { to - rival.gap }
+      if board.site.cells[rival.cell].is_locked or not 1 <= wanted <= board.site.channel_count {
+        return none
+      }
+
+      // Another rival may have pushed it further already.
+      if moves.get(rival.cell) is some(now) and (now - was).abs() >= (wanted - was).abs() {
+        continue
+      }
+
+      moves[rival.cell] = wanted
+      pushing.push_back((rival.cell, wanted))
+    }
+  }
+
+  moves
+}

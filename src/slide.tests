@@ -1,0 +1,33 @@
+import random
+import ./samples { all_plans, live, locked, new_cell, random_site, site_of }
+import ./legacy
+
+test "a row of radios slides up to a lock to make room" {
+  pairs: List<(Size, Size, legacy.Gap)> = [
+    (0, 1, 2),
+    (0, 2, 2),
+    (0, 3, 2),
+    (1, 2, 2),
+    (1, 3, 2),
+    (2, 3, 2),
+  ]
+  site = site_of(7, [new_cell(), live(2), live(4), locked(7)], pairs)
+  var board = Board.new(site)
+  lifted = board.send_home([0, 1, 2])
+  expect fit(edit board, lifted, 10_000).is_empty() and board.channels == [1, 3, 5, 7]
+}
+
+test "with any effort, a plan that's redone by sliding is still a plan, and no larger" {
+  var rng = random.new(18), smaller = 0
+  for _ in 0..2_000 {
+    site = random_site(edit rng, 6, rng.between(3, 6))
+    plans = all_plans(site)
+    var board = Board.of_plan(site, rng.choice(plans) else continue) else panic("it's a plan")
+    before = board.retuned
+    redo(edit board, rng.between(0, 5_000))
+    expect plans.has(board.channels) and board.retuned <= before
+    if board.retuned < before { smaller += 1 }
+  }
+
+  expect smaller > 100
+}
