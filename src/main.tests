@@ -329,3 +329,9 @@ test "a full hall gets a plan when all of its radios can move down by one" with 
   expect printed.contains("\nNo radio has to be switched off.\n")
   expect printed.contains("\nRadios retuned                          {count}  ")
 }
+
+test "the first cell that doesn't fit is named, even if a spot is overcrowded too" with scenarios {
+  survey = "spot,cell,dbm\n1,a,-50\n1,b,-50\n1,c,-50\n2,fixed,-50\n2,first,-50"
+  expect retune("fixed,2,yes\nfirst,,\na,,\nb,,\nc,,", "--channels 4", survey)
+    == refusal(1, "there's no plan: making room for first needs more channels or fewer locks")
+}

@@ -104,10 +104,16 @@ fn search(site: Site, old_plan: [Channel?], effort: Effort) -> (Board, Int) {
   claim if is_plan(site, old_plan) { succeeds }
 
   if locked_clash(site) is some(pair) { fail NoPlan.locked_clash(pair) }
-  if crowds.one_too_many(site) is some(cell) { fail NoPlan.impossible(cell) }
 
   var board = Board.new(site)
   lifted = board.send_home(site.cells_where(cell => not site.cells[cell].is_locked))
+  if crowds.one_too_many(site) is some(cell) {
+    // Name the first cell that doesn't fit, as below, if a short search finds it.
+    share = usual_effort.overall / (lifted.size + 1)
+    _ = fit_one_by_one(edit board, lifted, min(effort.local, share))
+    fail NoPlan.impossible(cell)
+  }
+
   fewest_possible = match outward.fit(edit board, lifted, effort.overall) {
     :fitted(count) => return (board, count)
     :impossible => {
