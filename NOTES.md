@@ -1,20 +1,10 @@
 # Notes
 
 ## Open questions
-- **Where is the old C module?** It didn't come with the spec, so legacy/ holds one written from the
-  spec's description. Its signal thresholds are a guess, and so is that it knows nothing of locks.
-  Put the real one behind src/legacy.c before using this on a real network, and its figures in
-  `gap_at` in src/survey.stet.
-- **Does the real module's map follow from the survey alone?** It's assumed to, so any other map is
-  refused, even a more cautious one. If it has further rules, src/survey.stet has to learn them.
-- **Is disruption counted in radios or in machines?** In radios, as the title says. Every radio
-  counts the same.
-- **Should two radios step aside to save one outage?** Today each ring is broken by one radio of its
-  own. On 8 more of those floors, the same plan needed no outage if more radios stepped aside.
-- **Are "Dock" and "dock" ever two places?** It's assumed that they aren't, and the survey is refused.
-  Any other misspelling of a spot can't be noticed, and hides the interference there.
-- **What if radios that are already live clash with each other?** The final plan has to keep every
-  pair apart, so they're retuned too. Such a clash lasts until the step that mends it.
+- **Does an overcrowded spot have to be noticed if its cells owe their gap to other spots?** It's
+  assumed that it doesn't, since finding every such set is too slow at any size. A spot's cells are
+  taken strongest first, and each counts if it needs the gap from all that counted before it. So a
+  stronger cell that isn't one of the set can hide it, and the search may then give up.
 
 ## Rules that must always hold
 1. When the work is done, every cell is on a channel of the band, and every interfering pair is the
@@ -30,7 +20,12 @@
 
 ## Other rules
 - The same input and effort always give the same plan, since effort is counted and not timed.
-- Where rings overlap, the number of radios switched off isn't always the least possible.
+- Disruption is counted in radios, and every radio counts the same.
+- Each ring is broken by one radio of its own, even if two that stepped aside would save an outage.
+  Where rings overlap, another order of the same plan may switch fewer off. Plans are compared as
+  they're put in order by these rules.
+- Live radios that already clash are retuned too. Such a clash lasts until the step that mends it.
+- A map from the old module that differs from the survey's is refused, even a more cautious one.
 - New cells are switched on last.
 - If a cell is read more than once at a spot, its strongest reading counts.
 - A live radio outside the band, a locked cell with no channel, a name that's listed twice and a

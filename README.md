@@ -32,8 +32,12 @@ Both files are CSV with a header row. Other columns are ignored.
 | `--effort N` | Search up to N times as long, for a smaller plan or after giving up. |
 
 Two cells interfere if both are heard at one spot. They have to be 3 channels apart if the weaker is
-at -60 dBm or more, 2 from -70, and 1 from -80. These figures are in legacy/chanplan.c, which is a
-stand-in for the real module (see NOTES.md), and again in src/survey.stet, which checks its map.
+at -60 dBm or more, 2 from -70, and 1 from -80. These figures are in legacy/chanplan.c, and again
+in src/survey.stet, which checks its map.
+
+The C module in legacy/ is a stand-in, written from the spec's description. Its figures are a guess,
+and so is that it knows nothing of locks. Before using this on a real network, put the real module
+behind src/legacy.c, and its figures in src/survey.stet.
 
 Any other mistyped reading is believed, such as -7 for -75. A misspelled spot can't be noticed either,
 unless it only differs in case, spacing or encoding. Either mistake can hide interference.
@@ -52,9 +56,10 @@ them one by one, and says that a smaller plan may exist. A made-up factory of 10
 them new, took 4 seconds and needed 655 retunings. A band with almost no room takes longer.
 
 If n cells are heard at one spot strongly enough to need a gap of g, and the band has fewer than
-(n - 1) × g + 1 channels, it says that there's no plan, at any size and effort. In an open hall with
-just enough room, it slides the radios along the band to make a place. Harder sites may still make it
-give up, such as a crowded floor with mixed gaps, or a hall where only the locks leave no plan.
+(n - 1) × g + 1 channels, it says that there's no plan, at any size and effort. In an open
+hall with just enough room, it slides the radios along the band to make a place. Harder sites may
+still make it give up, such as a crowded floor with mixed gaps, or a hall where only the locks leave
+no plan.
 
 | Exit code | |
 |-|-|
@@ -73,7 +78,11 @@ gives up or takes too long.
 ### Proved of the search and the report
 - When it says that no plan retunes fewer radios, or that none retunes fewer than some number, that's
   true of every plan, on a site of any size. It only reaches the verdict that there's no plan when
-  there's none. src/plans.stet says what a plan is, and src/proofs/outward.stet has the argument.
+  there's none. src/plans.stet says what a plan is, and src/proofs/outward.stet and src/crowds.stet
+  have the arguments.
+- The search for fewer outages and second retunings never ends on a plan that retunes more radios.
+- No site is planned unless every level that was read is below 0, and every cell has one of -80 or
+  more.
 - It never gives up when the old module's plan is usable.
 - The printed steps are the ones that were checked, in order, with the right names and channels. A
   step is marked "(temporarily)" exactly when a later one touches the same radio.
@@ -94,7 +103,8 @@ proved that no steps are printed unless they did:
     apart.
   - A locked radio is on its own channel throughout.
   - No step makes two live radios clash, or puts a radio outside the band.
-- The steps retune no more radios than a usable plan from the old module. More would be a crash.
+- The steps retune no more radios than a usable plan from the old module, or than the plan that was
+  found before any outage was saved. More would be a crash.
 
 The C module runs in a sandbox. A plan of its own that clashes or leaves the band is a crash too.
 
@@ -104,8 +114,12 @@ The C module runs in a sandbox. A plan of its own that clashes or leaves the ban
   with a second solver.
 - That a radio only waits on a spare channel or is switched off when the chosen plan has no direct
   order, and isn't switched off when one wait on a clear channel would let all the rest move.
-- That a usable old plan of the same size never has fewer outages.
-- Reading the files and options, including which rows belong to one spot.
+- That no plan of the same size has fewer outages, or as many and fewer second retunings. Thousands
+  of small sites are compared with brute force, and 400 crowded floors with the second solver.
+- That an overcrowded spot is always noticed, and that an open hall with room gets a plan with no
+  outage. 200 halls are compared with a count, and with one new cell the plan has to be the smallest.
+- Reading the files and options, including which rows belong to one spot, and that a survey within
+  the limits is accepted.
 - The exit codes, and the wording of a refusal, with the cells that it names.
 - The comparison table, and that the old module hands out channels in list order. test/factory.py
   carries out the printed text on up to 10,000 cells, with its own map and its own list-order plan.
