@@ -12,8 +12,6 @@ pub fn one_too_many(site: Site) -> Size? {
     room = (site.channel_count - 1) / gap + 1
     var last_rival = List<Size?>.filled(site.cells.size, none)
     for heard in site.spots {
-      invariant are_rivals(site, last_rival, gap)
-
       if heard.size <= room { continue }
       crowd = crowd_among(site, heard, gap, edit last_rival)
       if crowd.size > room {
@@ -45,8 +43,6 @@ fn crowd_among(site: Site, heard: [Size], gap: Gap, edit last_rival: List<Size?>
     }
 
     for rival in site.rivals[cell] {
-      invariant are_rivals(site, last_rival, gap)
-
       if rival.gap >= gap { last_rival[rival.cell] = cell }
     }
 

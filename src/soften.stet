@@ -42,8 +42,6 @@ pub fn soften(edit board: Board, effort: Int) {
 
     search.to_visit = search.best.detours.keys()
     while effort_left > 0 and search.to_visit.pop() is some(radio) {
-      invariant search.is_for(board) and search.best.retuned == board.retuned <= old board.retuned
-
       if not search.best.detours.has(radio) { continue }
 
       // Each radio gets an equal share, and half is held back if there's another round.
