@@ -114,8 +114,9 @@ The C module runs in a sandbox. A plan of its own that clashes or leaves the ban
   with a second solver.
 - That a radio only waits on a spare channel or is switched off when the chosen plan has no direct
   order, and isn't switched off when one wait on a clear channel would let all the rest move.
-- That no plan of the same size has fewer outages, or as many and fewer second retunings. Thousands
-  of small sites are compared with brute force, and 400 crowded floors with the second solver.
+- That no plan of the same size has fewer outages, or as many and fewer second retunings, unless the
+  search was cut short. Thousands of small sites are compared with brute force, and 400 crowded
+  floors with the second solver. At any effort, a usable old plan of that size isn't gentler.
 - That an overcrowded spot is always noticed, and that an open hall with room gets a plan with no
   outage. 200 halls are compared with a count, and with one new cell the plan has to be the smallest.
 - Reading the files and options, including which rows belong to one spot, and that a survey within
