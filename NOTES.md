@@ -1,10 +1,7 @@
 # Notes
 
 ## Open questions
-- **Does an overcrowded spot have to be noticed if its cells owe their gap to other spots?** It's
-  assumed that it doesn't, since finding every such set is too slow at any size. A spot's cells are
-  taken strongest first, and each counts if it needs the gap from all that counted before it. So a
-  stronger cell that isn't one of the set can hide it, and the search may then give up.
+None.
 
 ## Rules that must always hold
 1. When the work is done, every cell is on a channel of the band, and every interfering pair is the
@@ -13,10 +10,11 @@
 3. No step creates a clash between live radios.
 4. Every radio that's switched off is named, and comes back on.
 5. Few radios are retuned, and never more than in a usable plan from the old module.
-6. I'm only told that a plan is the smallest, or that there is none, when that's true.
+6. I'm only told that a plan is the smallest, or that there is none, when that's true with my bars.
 7. Nothing is planned on an interference map that disagrees with the survey.
 8. Saving an outage or a second retuning never makes a plan retune more radios.
 9. Nothing is planned for a cell that the survey never really heard.
+10. No step ever puts a radio on a channel that's barred for it, and none is on one at the end.
 
 ## Other rules
 - The same input and effort always give the same plan, since effort is counted and not timed.
@@ -31,5 +29,15 @@
 - A live radio outside the band, a locked cell with no channel, a name that's listed twice and a
   reading of an unlisted cell are mistakes in the input. So are two cells, or two spots, whose
   names differ only in case, spacing, invisible characters or how a letter is encoded.
-- The old module's plan is put in working order in the same way before it's counted. It's usable if
-  it gives every cell a channel and moves no locked radio.
+- The old module's plan is put in working order in the same way before it's counted, but as if there
+  were no bars. It's usable if it gives every cell a channel that isn't barred for it, and moves no
+  locked radio.
+- An overcrowded spot needn't be noticed if its cells owe their gap to other spots, or if it's only
+  `--cell-bars` that leaves them too few channels. The search may then give up.
+- A live radio on a barred channel stays on the air there until its step, and counts as retuned.
+- A locked radio on a barred channel, or a cell with every channel barred, is reported before any
+  other reason that there's no plan. The first such cell in the file is named. If it's both, the
+  message is about its lock.
+- In a list of bars, a number is digits alone, of any length. Spare commas and spaces are ignored.
+- Bars count as given whenever either option is, even if they bar nothing. That adds the table's last
+  row, and the advice about fewer bars.
