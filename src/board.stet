@@ -113,7 +113,7 @@ pub fn Board.work_of_offers(self, cell: Size) -> Int {
 }
 
 // Whether a rival that has to stay where it is blocks this channel.
-pub spec fn is_barred(
+pub spec fn is_closed(
   rivals: [Rival],
   channels: [Channel?],
   channel: Int,
@@ -143,7 +143,7 @@ spec fn Offer.is_priced(
   channels: [Channel?],
   toll: fn(Size) -> Size?,
 ) -> Bool {
-  if is_barred(rivals, channels, @channel, toll) { return @price == withdrawn }
+  if is_closed(rivals, channels, @channel, toll) { return @price == withdrawn }
   0 <= @price == total_toll(rivals, channels, @channel, toll)
 }
 
@@ -154,11 +154,11 @@ pub fn Board.offers(self, cell: Size, toll: fn(Size) -> Size?, up_to: Size = 0) 
   spec rivals = @site.rivals[cell]
   claim every offer in result {
     offer.price == total_toll(rivals, @channels, offer.channel, toll)
-      and not is_barred(rivals, @channels, offer.channel, toll)
+      and not is_closed(rivals, @channels, offer.channel, toll)
   }
 
   claim every channel: Channel {
-    if is_low_or_home(@site, cell, channel) and not is_barred(rivals, @channels, channel, toll) {
+    if is_low_or_home(@site, cell, channel) and not is_closed(rivals, @channels, channel, toll) {
       any offer in result { offer.channel == channel }
     }
   }
