@@ -1,4 +1,6 @@
-// A factory's network as it is before the work: its cells, its band and who interferes with whom.
+// A factory's network as it is before the work: its cells, its band, who interferes with whom, and
+// which channels are barred.
+import ./bars { Bars }
 import ./legacy { Gap, Pair }
 
 pub type Channel = Int where it >= 1
@@ -15,6 +17,7 @@ pub type Site {
   pub readonly pairs: List<Pair>,
   pub readonly rivals: List<List<Rival>>,  // The same pairs, listed under each of their cells.
   pub readonly spots: List<List<Size>>,  // The cells that are heard at each spot, strongest first.
+  pub readonly bars: Bars,
 }
   claim @rivals.size == @cells.size
   claim every pair in @pairs { is_listed(pair, @rivals) }
@@ -46,10 +49,12 @@ pub fn Site.new(
   take cells: List<Cell>,
   take pairs: List<Pair>,
   take spots: List<List<Size>> = [],
+  take bars: Bars = Bars.not_given(),
 ) -> Site {
   proved require pairs.all_distinct(pair => (pair.first, pair.second))
   claim result.channel_count == channel_count
   claim result.cells == old cells and result.pairs == old pairs
+  claim identical(result.bars, old bars)
 
   var rivals = List.filled(cells.size, List<Rival>())
   for at, pair in pairs {
@@ -63,7 +68,7 @@ pub fn Site.new(
     rivals[pair.second].push(Rival { cell: pair.first, gap: pair.gap })
   }
 
-  Site { channel_count, cells, pairs, rivals, spots }
+  Site { channel_count, cells, pairs, rivals, spots, bars }
 }
 
 pub fn Site.cells_where(self, is_wanted: fn(Size) -> Bool) -> List<Size> {
