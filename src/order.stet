@@ -1,9 +1,11 @@
 // Puts the changes from a site's channels to a target plan in an order that creates no clash.
+import ./bars { Bars }
 import ./safety { Step }
 import ./site { Channel, Rival, Site }
 
 type Work {
   site: read Site,
+  bars: read Bars,  // No radio waits on these.
   target: [Channel?],
   live: List<Channel?>,
   blockers: Map<Size, Int> = Map(),  // For each radio that's yet to move, how many are in its way.
@@ -11,10 +13,19 @@ type Work {
   steps: List<Step> = [],
 }
 
-// The target has to keep every pair apart. A live radio that has no channel there is switched off
-// for good, which only the old module's plans ask for.
+// The target has to keep every pair apart.
 pub fn working_order(site: Site, target: [Channel?]) -> List<Step> {
-  var work = Work { site, target, live: site.channels() }
+  order_under(site.bars, site, target)
+}
+
+// The old module knows nothing of bars. A live radio that it gives no channel is switched off for
+// good.
+pub fn old_module_order(site: Site, target: [Channel?]) -> List<Step> {
+  order_under(Bars.not_given(), site, target)
+}
+
+fn order_under(bars: Bars, site: Site, target: [Channel?]) -> List<Step> {
+  var work = Work { site, bars, target, live: site.channels() }
   changed = site.cells_where(cell => target[cell] != work.live[cell])
   work.move_all(changed.filter(cell => site.cells[cell].channel is not none))
 
@@ -35,7 +46,7 @@ pub fn steps_of(
   movers: [Size],
   edit live: List<Channel?>,
 ) -> List<Step> {
-  var work = Work { site, target, live: replace(edit live, []) }
+  var work = Work { site, bars: site.bars, target, live: replace(edit live, []) }
   work.move_all(movers.sorted())
   live = take work.live
   for cell in movers { live[cell] = site.cells[cell].channel }
@@ -141,10 +152,12 @@ fn Work.break_ring(edit self, ring: [Size]) {
   @take_step(candidates[0], none)
 }
 
-// A channel that's clear now, and where the radio only holds up rivals that it may. New cells don't
-// count, since they come on after it has left.
+// A channel that's allowed and clear now, and where the radio only holds up rivals that it may. New
+// cells don't count, since they come on after it has left.
 fn Work.spare_channel(self, cell: Size, may_hold_up: fn(Size) -> Bool) -> Channel? {
-  for channel in 1..=@site.channel_count {
+  var tried = 0
+  while @bars.next_above(cell, tried, @site.channel_count) is some(channel) {
+    tried = channel
     if not @site.is_clear(cell, channel, @live) { continue }
     is_wanted = @site.rivals[cell].any(rival => {
       @blockers.has(rival.cell) and rival.blocks(channel, @target) and not may_hold_up(rival.cell)

@@ -1,6 +1,9 @@
 import random
 import ./safety
-import ./samples { all_plans, live, new_cell, off, random_site, site_of, tune }
+import ./samples {
+  all_plans, is_barred, live, new_cell, off, random_site, site_of, tune, with_bars,
+  with_random_bars,
+}
 
 test "a chain is worked from its far end, and the new cell comes last" {
   site = site_of(3, [new_cell(), live(1), live(2)], [(0, 1, 1), (1, 2, 1)])
@@ -20,6 +23,18 @@ test "one of two radios that trade channels is switched off" {
 test "a radio waits on a spare channel in place of being switched off" {
   site = site_of(3, [live(1), live(2), new_cell()], [(0, 1, 1), (0, 2, 1)])
   expect working_order(site, [2, 1, 3]) == [tune(0, 3), tune(1, 1), tune(0, 2), tune(2, 3)]
+}
+
+test "a ring waits on a channel that's allowed, or has a radio switched off if there's none" {
+  site = site_of(4, [live(1), live(2)], [(0, 1, 1)])
+  expect working_order(with_bars(site, [3]), [2, 1]) == [tune(0, 4), tune(1, 1), tune(0, 2)]
+  expect working_order(with_bars(site, [3], [[4]]), [2, 1]) == [tune(1, 4), tune(0, 2), tune(1, 1)]
+  expect working_order(with_bars(site, [3, 4]), [2, 1]) == [off(0), tune(1, 1), tune(0, 2)]
+}
+
+test "the old module's plan is put in order as if there were no bars" {
+  site = site_of(4, [live(1), live(2)], [(0, 1, 1)])
+  expect old_module_order(with_bars(site, [3, 4]), [2, 1]) == working_order(site, [2, 1])
 }
 
 test "any radio of the ring may be the one with a spare channel" {
@@ -84,6 +99,7 @@ fn is_one_wait_enough(site: Site, start: [Channel?], target: [Channel?]) -> Bool
   for cell, from in start {
     if from is none or from == target[cell] { continue }
     for channel in 1..=site.channel_count {
+      if is_barred(site, cell, channel) { continue }
       var channels = copy start
       channels[cell] = channel
       if site.is_clear(cell, channel, start) and has_direct_order(site, channels, target) {
@@ -96,9 +112,11 @@ fn is_one_wait_enough(site: Site, start: [Channel?], target: [Channel?]) -> Bool
 }
 
 test "no radio is switched off when one wait on a clear channel would let all the rest move" {
+  has_bars = each(false, true)
   var rng = random.new(9), outages = 0
   for _ in 0..400 {
-    site = random_site(edit rng, 6, rng.between(3, 5))
+    var site = random_site(edit rng, 6, rng.between(3, 5))
+    if has_bars { site = with_random_bars(edit rng, site) }
     for target in all_plans(site) {
       steps = working_order(site, target)
       expect safety.is_safe(site, steps)

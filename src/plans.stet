@@ -5,12 +5,14 @@ import ./site { Channel, Site }
 pub spec fn channel_in(plan: [Channel?], cell: Int) -> Channel? { plan.get(cell) else none }
 pub spec fn home_of(site: Site, cell: Int) -> Channel? { site.cells.get(cell)?.channel }
 
-// Every cell has a channel of the band, no locked radio has moved, and every pair is apart.
+// Every cell has a channel of the band that isn't barred for it, no locked radio has moved, and
+// every pair is apart.
 pub spec fn is_plan(site: Site, plan: [Channel?]) -> Bool {
   plan.size == site.cells.size
     and every index, cell in site.cells {
       plan[index] is some(channel)
         and channel <= site.channel_count
+        and not site.bars.is_barred(index, channel)
         and (not cell.is_locked or cell.channel == channel)
     }
     and every pair in site.pairs {

@@ -80,7 +80,7 @@ pub fn plan_text(site: Site, plan: Plan, old_plan: [Channel?]) -> Text {
 
   outages = outages_text(site, plan.steps)
   ours = disruption.measure(site, plan.steps)
-  theirs = disruption.measure(site, order.working_order(site, old_plan))
+  theirs = disruption.measure(site, order.old_module_order(site, old_plan))
   size = size_verdict(ours.retuned, plan.fewest_possible)
   prove is_true_verdict(site, plan, size.bytes)
   "{steps_text(site, plan.steps)}\n{outages}\n{size}\n\n{comparison(ours, theirs)}"

@@ -34,6 +34,18 @@ spec fn ends_with_pairs_apart(site: Site, steps: [Step]) -> Bool {
   every pair in site.pairs { not clashes_after(site, steps, pair) }
 }
 
+spec fn ends_with_none_barred(site: Site, steps: [Step]) -> Bool {
+  every cell in 0..site.cells.size {
+    if channel_after(site, steps, cell) is some(channel) { not site.bars.is_barred(cell, channel) }
+  }
+}
+
+spec fn uses_no_barred_channel(site: Site, steps: [Step]) -> Bool {
+  every step in steps {
+    if step.channel is some(channel) { not site.bars.is_barred(step.cell, channel) }
+  }
+}
+
 spec fn spares_locked_radios(site: Site, steps: [Step]) -> Bool {
   every step in steps {
     step.cell < site.cells.size and not site.cells[step.cell].is_locked
@@ -53,6 +65,8 @@ spec fn is_clean(site: Site, steps: [Step], at: Int) -> Bool {
 pub spec fn keeps_the_rules(site: Site, steps: [Step]) -> Bool {
   ends_with_all_on_air(site, steps)
     and ends_with_pairs_apart(site, steps)
+    and ends_with_none_barred(site, steps)
+    and uses_no_barred_channel(site, steps)
     and spares_locked_radios(site, steps)
     and every at in 0..steps.size { is_clean(site, steps, at) }
 }
@@ -81,6 +95,7 @@ pub fn is_safe(site: Site, steps: [Step]) -> Bool {
 fn is_well_placed(site: Site, cell: Size, live: [Channel?]) -> Bool {
   live[cell] is some(channel)
     and channel <= site.channel_count
+    and site.bars.allows(cell, channel)
     and site.is_clear(cell, channel, live)
 }
 
@@ -103,6 +118,20 @@ pub proof fn locked_radios_never_change(site: Site, steps: [Step], done: Size, c
   claim channel_after(site, steps[..done], cell) == site.cells[cell].channel
 
   if done > 0 { locked_radios_never_change(site, steps, done - 1, cell) }
+}
+
+// However far the work has got, a radio is only on a barred channel if it started there, no step
+// has touched it yet, and one is still to come.
+pub proof fn bars_are_only_ever_left(site: Site, steps: [Step], done: Size, cell: Size) {
+  require keeps_the_rules(site, steps), done <= steps.size, cell < site.cells.size
+  claim if channel_after(site, steps[..done], cell) is some(channel)
+      and site.bars.is_barred(cell, channel) {
+    site.cells[cell].channel == channel
+      and done < steps.size
+      and every at in 0..done { steps[at].cell != cell }
+  }
+
+  if done > 0 { bars_are_only_ever_left(site, steps, done - 1, cell) }
 }
 
 spec fn interfere_after(site: Site, steps: [Step], one: Reading, other: Reading) -> Bool {

@@ -1,4 +1,4 @@
-import ./samples { live, locked, new_cell, off, site_of, tune }
+import ./samples { live, locked, new_cell, off, site_of, tune, with_bars }
 
 // Cell 1 is new, and needs a gap of 2 from cell 0 and of 1 from cell 2. Cell 3 stands alone.
 fn sample() -> Site {
@@ -33,4 +33,17 @@ test "a clash that was already there may wait its turn, but has to be mended" {
   site = site_of(3, [live(1), live(1), new_cell()], [(0, 1, 1)])
   expect is_safe(site, [tune(2, 1), tune(1, 2)])
   expect not is_safe(site, [tune(2, 1)])
+}
+
+test "no step may put a radio on a channel that's barred for it, even to wait" {
+  site = with_bars(site_of(4, [live(1), live(1)], []), [4], [[3]])
+  expect is_safe(site, [tune(0, 2), tune(1, 3)])
+  expect not is_safe(site, [tune(0, each(3, 4)), tune(0, 2)])
+  expect not is_safe(site, [tune(1, 4), tune(1, 1)])
+}
+
+test "a radio that's on a barred channel may wait its turn, but has to leave" {
+  site = with_bars(site_of(3, [live(1), live(2)], [(0, 1, 1)]), [1])
+  expect is_safe(site, [tune(1, 3), tune(0, 2)])
+  expect not is_safe(site, [tune(1, 3)])
 }

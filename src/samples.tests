@@ -1,5 +1,6 @@
 // Sites for the tests to share.
 import random
+import ./bars { Bars, Span }
 import ./legacy { Gap, Pair }
 import ./safety { Step }
 import ./site { Cell, Channel, Site }
@@ -14,6 +15,33 @@ pub fn site_of(channel_count: Channel, cells: [Cell], pairs: [(Size, Size, Gap)]
     second,
     gap,
   }))
+}
+
+// The same site, with these channels barred for every cell, and those for each of the first cells.
+pub fn with_bars(site: Site, for_all: [Channel], by_cell: [List<Channel>] = []) -> Site {
+  bars = Bars.of(as_spans(for_all), by_cell.map(channels => as_spans(channels)))
+  Site.new(site.channel_count, site.cells, site.pairs, site.spots, bars)
+}
+
+fn as_spans(channels: [Channel]) -> List<Span> {
+  channels.map(channel => Span { first: channel, last: channel })
+}
+
+// Bars a few channels for every cell, and a few more for some cells.
+pub fn with_random_bars(edit rng: random.Rng, site: Site) -> Site {
+  for_all = some_channels(edit rng, site, 7)
+  with_bars(site, for_all, site.cells.map(_ => some_channels(edit rng, site, rng.between(4, 20))))
+}
+
+fn some_channels(edit rng: random.Rng, site: Site, one_in: Int) -> List<Channel> {
+  List.filled_by(site.channel_count, at => Channel(at + 1)).filter(_ => rng.below(one_in) == 0)
+}
+
+// This goes through every span, and so shares nothing with the program's way to find one.
+pub fn is_barred(site: Site, cell: Size, channel: Channel) -> Bool {
+  site.bars.for_all.spans.any(span => span.first <= channel <= span.last)
+    or (site.bars.by_cell.get(cell) is some(own)
+      and own.spans.any(span => span.first <= channel <= span.last))
 }
 
 pub fn tune(cell: Size, channel: Channel) -> Step { Step { cell, channel } }
@@ -53,6 +81,7 @@ pub fn all_plans(site: Site) -> List<List<Channel?>> {
         })
 
         if is_too_close or (cell.is_locked and cell.channel != channel) { continue }
+        if is_barred(site, index, channel) { continue }
         longer.push(plan + [some(channel)])
       }
     }
