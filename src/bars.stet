@@ -108,6 +108,31 @@ pub fn Bars.next_above(self, cell: Size, floor: Int, top: Channel) -> Channel? {
   none
 }
 
+// How many channels below this one are allowed for the cell.
+pub spec fn Bars.allowed_below(self, cell: Int, channel: Int) -> Int {
+  range_list(1, channel).count(lower => not @is_barred(cell, lower))
+}
+
+// The cell's first `count` allowed channels, or as many as there are up to `top`.
+pub fn Bars.lowest_allowed(self, cell: Size, count: Size, top: Channel) -> List<Channel> {
+  claim every j in 0..result.size {
+    not @is_barred(cell, result[j]) and every i in 0..j { result[i] < result[j] }
+  }
+
+  claim every channel: Channel {
+    is_reached = channel <= (result.last() else 0)
+      or (channel <= top and @allowed_below(cell, channel) < count)
+    if is_reached and not @is_barred(cell, channel) { result.has(channel) }
+  }
+
+  var allowed = List<Channel>()
+  while allowed.size < count and @next_above(cell, allowed.last() else 0, top) is some(next) {
+    allowed.push(next)
+  }
+
+  allowed
+}
+
 // The cell's highest allowed channel that's below `ceiling`.
 pub fn Bars.next_below(self, cell: Size, ceiling: Int) -> Channel? {
   var passed = ceiling

@@ -18,6 +18,8 @@ test "bars agree with a plain list of channels, however their spans overlap" (
       expect bars.allows(cell, channel) == allowed.has(channel)
       expect bars.next_above(cell, channel - 1, top)
         == allowed.first_where(other => channel <= other <= top)
+      expect bars.lowest_allowed(cell, channel, top)
+        == allowed.filter(other => other <= top).first_items(channel)
       expect bars.next_below(cell, channel) == allowed.last_where(other => other < channel)
     }
   }

@@ -1,6 +1,6 @@
 // A plan in the making. Some cells may be lifted off it, and those that are on it never clash.
 // A radio's home is the channel that it had before the work.
-import ./legacy { widest_gap }
+import ./legacy { Gap, widest_gap }
 import ./low_plans { is_in_the_way, is_low_or_home }
 import ./plans { is_plan, retunings }
 import ./site { Channel, Rival, Site }
@@ -36,7 +36,7 @@ pub fn Board.new(site: Site) -> Board {
   Board { site, channels: site.cells.map(cell => if cell.is_locked { cell.channel } else { none }) }
 }
 
-// Returns none if the plan leaves a cell out, moves a locked radio or has a clash.
+// Returns none if the plan leaves a cell out, moves a locked radio, breaks a bar or has a clash.
 pub fn Board.of_plan(site: Site, plan: [Channel?]) -> Board? {
   require plan.size == site.cells.size
   claim (result is not none) == is_plan(site, plan)
@@ -47,6 +47,7 @@ pub fn Board.of_plan(site: Site, plan: [Channel?]) -> Board? {
     channel = try plan[index]
     if cell.is_locked and cell.channel != channel { return none }
     if channel > site.channel_count or not site.is_clear(index, channel, plan) { return none }
+    if not site.bars.allows(index, channel) { return none }
     board.set(index, channel)
   }
 
@@ -54,6 +55,12 @@ pub fn Board.of_plan(site: Site, plan: [Channel?]) -> Board? {
 }
 
 pub fn Board.home(self, cell: Size) -> Channel? { @site.cells[cell].channel }
+
+// The cell's home, unless that's barred for it.
+fn Board.usable_home(self, cell: Size) -> Channel? {
+  home = try @home(cell)
+  if @site.bars.allows(cell, home) { home } else { none }
+}
 
 // Whether having this channel counts as a retuning, which it never does for a new cell.
 pub fn Board.is_retuning(self, cell: Size, channel: Channel?) -> Bool {
@@ -68,7 +75,8 @@ pub fn Board.set(edit self, cell: Size, channel: Channel?) {
   @channels[cell] = channel
 }
 
-// Puts each of these lifted cells at home if there's room, and returns those that are left.
+// Puts each of these lifted cells at home if that's allowed and clear, and returns those that are
+// left.
 pub fn Board.send_home(edit self, cells: [Size]) -> List<Size> {
   proved require @are_lifted(cells)
   claim @are_lifted(result) and every cell in result { cells.has(cell) }
@@ -80,7 +88,7 @@ pub fn Board.send_home(edit self, cells: [Size]) -> List<Size> {
     invariant @are_lifted(left)
       and every i in at..cells.size { @channels[cells[i]] is none and not left.has(cells[i]) }
 
-    if @home(cell) is some(home) and @site.is_clear(cell, home, @channels) {
+    if @usable_home(cell) is some(home) and @site.is_clear(cell, home, @channels) {
       @set(cell, home)
     } else {
       left.push(cell)
@@ -101,15 +109,15 @@ pub fn Board.in_the_way(self, cell: Size, channel: Channel) -> List<Size> {
   })
 }
 
-// Wherever its rivals are, one of the channels up to this is clear, unless the band ends first. So
-// a higher one is never needed, and a wide band costs no more to search than a narrow one.
-pub fn Board.highest_needed(self, cell: Size) -> Channel {
+// Wherever its rivals are, one of this many allowed channels is clear, unless the band ends first.
+// So only the lowest are needed, and a wide band costs no more to search than a narrow one.
+pub fn Board.count_needed(self, cell: Size) -> Size {
   min(@site.channel_count, @site.rivals[cell].size * (2 * widest_gap - 1) + 1)
 }
 
 // Roughly the work of one call of `offers`, which is the unit that searches count their effort in.
 pub fn Board.work_of_offers(self, cell: Size) -> Int {
-  20 + @site.rivals[cell].size + @highest_needed(cell)
+  20 + @site.rivals[cell].size + @count_needed(cell)
 }
 
 // Whether a rival that has to stay where it is blocks this channel.
@@ -148,8 +156,8 @@ spec fn Offer.is_priced(
 }
 
 // `toll` gives the price of lifting a rival, or none if it has to stay where it is.
-// `up_to` asks for the channels up to there, even if they're higher than a smallest plan needs.
-pub fn Board.offers(self, cell: Size, toll: fn(Size) -> Size?, up_to: Size = 0) -> List<Offer> {
+// `count` asks for that many of the allowed channels, even if a smallest plan needs fewer.
+pub fn Board.offers(self, cell: Size, toll: fn(Size) -> Size?, count: Size = 0) -> List<Offer> {
   require cell < @channels.size
   spec rivals = @site.rivals[cell]
   claim every offer in result {
@@ -163,50 +171,63 @@ pub fn Board.offers(self, cell: Size, toll: fn(Size) -> Size?, up_to: Size = 0) 
     }
   }
 
-  highest = max(@highest_needed(cell), min(up_to, @site.channel_count))
-  var offers = List.filled_by(highest, index => Offer { channel: index + 1, price: 0 })
-  if @home(cell) is some(home) and home > highest { offers.push(Offer { channel: home, price: 0 }) }
-
-  spec unpriced = offers
-  prove every channel: Channel {
-    if is_low_or_home(@site, cell, channel) {
-      offers.get(min(channel - 1, highest))?.channel == channel
-    }
+  var offers = @site.bars.lowest_allowed(cell, max(@count_needed(cell), count), @site.channel_count)
+    .map(channel => Offer { channel, price: 0 })
+  if @usable_home(cell) is some(home) and home > (offers.last()?.channel else 0) {
+    offers.push(Offer { channel: home, price: 0 })
   }
 
+  spec unpriced = offers
   for at, rival in @site.rivals[cell] {
     invariant offers.size == unpriced.size
     invariant every i, offer in offers {
       offer.channel == unpriced[i].channel and offer.is_priced(rivals[..at], @channels, toll)
     }
 
-    spec before = offers
     theirs = @channels[rival.cell] else continue
-    price = toll(rival.cell)
-    if theirs - rival.gap < highest {
-      for channel in max(theirs - rival.gap + 1, 1)..min(theirs + rival.gap, highest + 1) {
-        invariant offers.size == before.size
-        invariant every i, offer in offers {
-          offer.channel == before[i].channel
-            and offer.price
-              == if theirs - rival.gap <= i < channel - 1 {
-                charged(before[i].price, price)
-              } else {
-                before[i].price
-              }
-        }
-
-        offers[channel - 1].charge(price)
-      }
-    }
-
-    if offers.size > highest and rival.blocks(offers[highest].channel, @channels) {
-      offers[highest].charge(price)
-    }
+    charge_around(edit offers, theirs, rival.gap, toll(rival.cell))
   }
 
   offers.retain(offer => offer.price != withdrawn)
   offers
+}
+
+spec fn are_rising(offers: [Offer]) -> Bool {
+  every j in 0..offers.size {
+    every i in 0..j { offers[i].channel < offers[j].channel }
+  }
+}
+
+// Charges the offers that are less than `gap` from a rival's channel.
+fn charge_around(edit offers: [Offer], theirs: Channel, gap: Gap, toll: Size?) {
+  proved require are_rising(offers)
+  claim every i, was in old offers {
+    is_near = theirs - gap < was.channel < theirs + gap
+    offers[i].channel == was.channel
+      and offers[i].price == if is_near { charged(was.price, toll) } else { was.price }
+  }
+
+  start = count_up_to(offers, max(theirs - gap, 0))
+  for at in start..offers.size {
+    invariant every i, was in old offers {
+      offers[i].channel == was.channel
+        and offers[i].price == if start <= i < at { charged(was.price, toll) } else { was.price }
+    }
+
+    if offers[at].channel - theirs >= gap { return }
+    offers[at].charge(toll)
+  }
+}
+
+// How many of the offers are for this channel or a lower one.
+fn count_up_to(offers: [Offer], channel: Int) -> Size {
+  proved require are_rising(offers) and channel >= 0
+  claim result <= offers.size
+    and every i, offer in offers { (i < result) == (offer.channel <= channel) }
+
+  // Where nothing is barred, there's no need to search.
+  if offers.get(channel) is some(next) and next.channel - 1 == channel { return channel }
+  offers.partition_point(offer => offer.channel <= channel)
 }
 
 const withdrawn = -1

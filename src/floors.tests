@@ -2,7 +2,7 @@
 // search, or with the claims' idea of a plan.
 import random
 import ./legacy { Gap }
-import ./samples { live, locked, new_cell, site_of }
+import ./samples { is_barred, live, locked, new_cell, site_of }
 import ./site { Cell, Channel, Site }
 
 // The cells stand along a hall, and nearer ones need wider gaps. Those that find no clear channel
@@ -38,13 +38,19 @@ pub fn has_plan_within(site: Site, retunings: Int) -> Bool {
 }
 
 pub fn any_plan_within(site: Site, retunings: Int, is_wanted: fn([Channel?]) -> Bool) -> Bool {
-  choices = site.cells.map(cell => {
+  var choices = site.cells.map(cell => {
     if cell.is_locked and cell.channel is some(home) {
       span(home, home)
     } else {
       span(1, site.channel_count)
     }
   })
+
+  for cell, edit left in choices {
+    for channel in 1..=site.channel_count {
+      if is_barred(site, cell, channel) { left &= ~span(channel, channel) }
+    }
+  }
 
   can_finish(site, choices, List.filled_by(choices.size, cell => Size(cell)), retunings, is_wanted)
 }

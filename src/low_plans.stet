@@ -1,15 +1,17 @@
-// The search only tries a cell's home and its low channels. This proves that it loses nothing by
-// that, since any plan can be lowered without retuning another radio. None of this runs.
+// The search only tries a cell's home and its lowest allowed channels. This proves that it loses
+// nothing by that, since any plan can be lowered without retuning another radio. None of this runs.
 import ./legacy { widest_gap }
 import ./plans { channel_in, has_no_plan, home_of, is_plan, is_retuned, needs_at_least, retunings }
 import ./site { Channel, Rival, Site }
 
-// Each rival blocks at most `2 * widest_gap - 1` channels, so they can't block all up to this one.
-spec fn highest_low(rivals: [Rival]) -> Int { rivals.size * (2 * widest_gap - 1) + 1 }
+// Each rival blocks at most `2 * widest_gap - 1` channels, so they can't block this many.
+spec fn low_count(rivals: [Rival]) -> Int { rivals.size * (2 * widest_gap - 1) + 1 }
 
 pub spec fn is_low_or_home(site: Site, cell: Int, channel: Int) -> Bool {
-  site.rivals.get(cell) is some(rivals)
-    and (channel <= min(site.channel_count, highest_low(rivals)) or home_of(site, cell) == channel)
+  rivals = site.rivals.get(cell) else return false
+  is_low =
+    channel <= site.channel_count and site.bars.allowed_below(cell, channel) < low_count(rivals)
+  not site.bars.is_barred(cell, channel) and (is_low or home_of(site, cell) == channel)
 }
 
 spec fn is_low_up_to(site: Site, plan: [Channel?], count: Int) -> Bool {
@@ -41,7 +43,7 @@ proof fn one_rival_blocks_few(rival: Rival, plan: [Channel?], top: Int) {
 proof fn rivals_block_few(rivals: [Rival], plan: [Channel?], top: Int) {
   require top >= 0
   claim range_list(1, top + 1).count(channel => is_blocked(rivals, channel, plan))
-    < highest_low(rivals)
+    < low_count(rivals)
 
   if rivals.last() is some(last) {
     others = rivals[..rivals.size - 1]
@@ -54,24 +56,32 @@ proof fn rivals_block_few(rivals: [Rival], plan: [Channel?], top: Int) {
   }
 }
 
-spec fn lowest_clear(rivals: [Rival], plan: [Channel?]) -> Int {
-  claim 1 <= result <= highest_low(rivals) and not is_blocked(rivals, result, plan)
-
-  proof rivals_block_few(rivals, plan, highest_low(rivals))
-
-  range_list(1, highest_low(rivals) + 1)
-      .first_where(channel => not is_blocked(rivals, channel, plan))
-    else 0
+spec fn is_free(site: Site, plan: [Channel?], cell: Int, channel: Int) -> Bool {
+  site.rivals.get(cell) is some(rivals)
+    and not site.bars.is_barred(cell, channel)
+    and not is_blocked(rivals, channel, plan)
 }
 
-// Moves one cell to its lowest clear channel, unless it's low or at home already.
+// It's low, since every allowed channel below it is blocked.
+spec fn lowest_free(site: Site, plan: [Channel?], cell: Int, own: Channel) -> Int {
+  require is_free(site, plan, cell, own), own <= site.channel_count
+  claim 1 <= result <= own
+    and is_free(site, plan, cell, result)
+    and is_low_or_home(site, cell, result)
+
+  lowest = range_list(1, own).first_where(channel => is_free(site, plan, cell, channel)) else own
+  proof rivals_block_few(site.rivals[cell], plan, lowest - 1)
+  lowest
+}
+
+// Moves one cell to its lowest free channel, unless it's low or at home already.
 spec fn with_cell_lowered(site: Site, plan: [Channel?], cell: Int) -> [Channel?] {
   require is_plan(site, plan), 0 <= cell < plan.size
   claim is_plan(site, result) and retunings(site, result) <= retunings(site, plan)
   claim if is_low_up_to(site, plan, cell) { is_low_up_to(site, result, cell + 1) }
 
   if is_low_or_home(site, cell, plan[cell] else 0) { return plan }
-  plan.with_item_at(cell, some(lowest_clear(site.rivals[cell], plan)))
+  plan.with_item_at(cell, some(lowest_free(site, plan, cell, plan[cell] else 1)))
 }
 
 spec fn lowered(site: Site, plan: [Channel?], count: Int) -> [Channel?] {

@@ -248,7 +248,7 @@ pub fn priced_offers(
   board: Board,
   is_pinned: [Bool],
   lifted: Lifted,
-  up_to: Size = 0,
+  count: Size = 0,
 ) -> List<Offer> {
   proved require lifted.cell < board.channels.size == is_pinned.size
   claim has_fair_offers(board, is_pinned, lifted, result)
@@ -256,7 +256,7 @@ pub fn priced_offers(
   var offers = board.offers(lifted.cell, rival => {
     if is_pinned[rival] or board.site.cells[rival].is_locked { return none }
     Int(board.channels[rival] == board.home(rival))
-  }, up_to)
+  }, count)
 
   spec unpaid = offers
   prove every offer in offers {

@@ -19,6 +19,8 @@ pub data Plan {
 }
 
 pub type NoPlan =
+  | locked_on_bar(cell: Size, channel: Channel)
+  | all_barred(Size)
   | locked_clash(Pair)
   | impossible(Size?)  // With a cell that there's no room for, if one was singled out.
   | gave_up
@@ -86,6 +88,21 @@ fn rank(board: Board) -> (Int, Int, Int) {
   (board.retuned, counts.switched_off, counts.retuned_twice)
 }
 
+// Names the first cell whose bars leave it nowhere to be.
+fn barred_out(site: Site) -> NoPlan? {
+  claim if result is not none { has_no_plan(site) }
+
+  for index, cell in site.cells {
+    if cell.is_locked and cell.channel is some(home) and not site.bars.allows(index, home) {
+      return :locked_on_bar(index, home)
+    }
+
+    if site.bars.next_above(index, 0, site.channel_count) is none { return :all_barred(index) }
+  }
+
+  none
+}
+
 fn locked_clash(site: Site) -> Pair? {
   site.pairs.first_where(pair => {
     (first, second) = (site.cells[pair.first], site.cells[pair.second])
@@ -103,6 +120,7 @@ fn search(site: Site, old_plan: [Channel?], effort: Effort) -> (Board, Int) {
   claim if fails reason { reason is :gave_up or has_no_plan(site) }
   claim if is_plan(site, old_plan) { succeeds }
 
+  if barred_out(site) is some(reason) { fail reason }
   if locked_clash(site) is some(pair) { fail NoPlan.locked_clash(pair) }
 
   var board = Board.new(site)

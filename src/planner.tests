@@ -1,7 +1,9 @@
 import random
 import ./floors { any_plan_within, has_plan_within, random_floor }
 import ./halls { fewest_in_hall, random_hall }
-import ./samples { all_plans, live, locked, new_cell, random_site, site_of, tune }
+import ./samples {
+  all_plans, live, locked, new_cell, random_site, site_of, tune, with_bars, with_random_bars,
+}
 
 // Plans with no help from the old module.
 fn plan_alone(site: Site, effort: Effort) -> Plan { plan(site, site.cells.map(_ => none), effort) }
@@ -344,4 +346,98 @@ test "a hall that has a plan gets one with no detour, and the smallest if one ce
   }
 
   expect long_rows > 20
+}
+
+test "with bars, a small site gets the smallest and gentlest plan, and is only refused with none" {
+  set_time_limit(60s)
+  var rng = random.new(19), refused = 0, changed = 0, detours = 0
+  for _ in 0..4_000 {
+    free = random_site(edit rng, rng.between(1, 6), rng.between(2, 6))
+    site = with_random_bars(edit rng, free)
+    least = all_plans(site).map(target => harm_of_plan(site, target)).min() else {
+      expect plan_alone(site, usual_effort) fails reason and reason is not :gave_up
+      refused += 1
+      continue
+    }
+
+    found = plan(site, list_order_plan(site), usual_effort)
+    expect harm(site, found.steps) == least and found.fewest_possible == least.0
+    if fewest_retunings(free) != least.0 { changed += 1 }
+    if least.1 > 0 { detours += 1 }
+  }
+
+  expect refused > 500 and changed > 500 and detours > 10
+}
+
+// A cell with one rival is only tried on 6 channels, which mustn't be used up on barred ones.
+test "bars on the low channels send the search to higher ones" {
+  var rng = random.new(20)
+  for _ in 0..200 {
+    low = List.filled_by(rng.between(5, 14), at => Channel(at + 1)).filter(_ => rng.below(8) > 0)
+    site = with_bars(random_site(edit rng, 3, 18), low)
+    fewest = fewest_retunings(site) else continue
+    expect retuned_by(site, plan_alone(site, usual_effort).steps) == fewest
+  }
+}
+
+test "with bars, a search that's cut short claims no more than it knows, and beats a usable old plan" {
+  var rng = random.new(21), unproved = 0, spoiled = 0
+  for _ in 0..2_000 {
+    free = random_site(edit rng, rng.between(4, 6), rng.between(3, 5))
+    site = with_random_bars(edit rng, free)
+    (fewest, old_plan) = (fewest_retunings(site), list_order_plan(site))
+    is_usable = all_plans(site).has(old_plan)
+    if not is_usable and all_plans(free).has(old_plan) { spoiled += 1 }
+
+    effort = Effort { overall: rng.between(0, 400), local: rng.between(0, 100) }
+    found = plan(site, old_plan, effort) catch reason {
+      expect not is_usable and (reason is :gave_up or fewest is none)
+      continue
+    }
+
+    retuned = retuned_by(site, found.steps)
+    expect fewest is some(best) and found.fewest_possible <= best <= retuned
+    expect not is_usable or harm(site, found.steps) <= harm_of_plan(site, old_plan)
+    if found.fewest_possible < retuned { unproved += 1 }
+  }
+
+  expect unproved > 0 and spoiled > 100
+}
+
+test "the verdicts on floors with bars agree with the second solver" {
+  set_time_limit(60s)
+  var rng = random.new(22), smallest = 0, refused = 0
+  for seed in 0..150 {
+    site = with_random_bars(edit rng, random_floor(seed, 8, 12))
+    found = plan_alone(site, floor_effort) catch reason {
+      if reason is :gave_up { continue }
+      expect not has_plan_within(site, site.cells.size)
+      refused += 1
+      continue
+    }
+
+    ours = harm(site, found.steps)
+    expect has_plan_within(site, ours.0) and not has_plan_within(site, found.fewest_possible - 1)
+    if ours.0 == found.fewest_possible {
+      expect not any_plan_within(site, ours.0, target => harm_of_plan(site, target) < ours)
+      smallest += 1
+    }
+  }
+
+  expect smallest > 50 and refused > 20
+}
+
+test "a radio leaves a barred channel, and the channel next to a bar can be used" {
+  site = with_bars(site_of(3, [live(1), live(2)], []), [1], [[3]])
+  expect plan_alone(site, usual_effort) == Plan { steps: [tune(0, 2)], fewest_possible: 1 }
+}
+
+test "the first cell that its bars leave nowhere to be is named, before any other reason" {
+  site = site_of(2, [locked(1), locked(1), new_cell(), locked(2), live(1)], [(0, 1, 1)])
+  expect plan_alone(with_bars(site, [2], [[], [], [1]]), usual_effort) fails :all_barred(2)
+  expect plan_alone(with_bars(site, [2], [[], [], [], [], [1]]), usual_effort) fails :locked_on_bar(
+    3,
+    2,
+  )
+  expect plan_alone(with_bars(site, [1, 2]), usual_effort) fails :locked_on_bar(0, 1)
 }

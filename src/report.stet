@@ -158,13 +158,16 @@ pub fn no_plan_text(site: Site, reason: NoPlan) -> Text {
   proved require reason is :gave_up or has_no_plan(site)
 
   match reason {
+    :locked_on_bar(cell, channel) => "there's no plan: {site.cells[cell].name} is locked on channel {channel}, which is barred for it"
+    :all_barred(cell) => "there's no plan: every channel is barred for {site.cells[cell].name}"
     :locked_clash(pair) => {
       names = "{site.cells[pair.first].name} and {site.cells[pair.second].name}"
       "there's no plan: {names} are both locked, but need to be {pair.gap.with_noun("channel")} apart"
     }
     :impossible(cell) => {
       who = if cell is some(stuck) { site.cells[stuck].name } else { "every cell" }
-      "there's no plan: making room for {who} needs more channels or fewer locks"
+      rest = if site.bars.are_given { ", fewer locks or fewer bars" } else { " or fewer locks" }
+      "there's no plan: making room for {who} needs more channels{rest}"
     }
     :gave_up => "no plan was found, though there may be one. Try a higher --effort"
   }

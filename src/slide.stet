@@ -63,7 +63,11 @@ fn redo_group(edit board: Board, group: [Size], edit effort: Int) {
 fn cheapest_slide(board: Board, cell: Size, cell_count: Int, edit effort: Int) -> Moves? {
   held_back = effort - effort / cell_count
   var best: Moves? = none, fewest = Int.max_value()
-  for channel in 1..=board.highest_needed(cell) {
+  for channel in board.site.bars.lowest_allowed(
+    cell,
+    board.count_needed(cell),
+    board.site.channel_count,
+  ) {
     for do_ties_rise in [true, false] {
       if effort <= if best is none { 0 } else { held_back } { return best }
 
@@ -78,7 +82,8 @@ fn cheapest_slide(board: Board, cell: Size, cell_count: Int, edit effort: Int) -
 }
 
 // Puts the cell on this channel. The rivals above it rise just far enough, and so do theirs in
-// turn, while those below it sink. Returns none if that pushes on a lock or the end of the band.
+// turn, while those below it sink. Each skips the channels that are barred for it. Returns none if
+// that pushes on a lock or the end of the band.
 fn slide_from(
   board: Board,
   cell: Size,
@@ -86,6 +91,7 @@ fn slide_from(
   do_ties_rise: Bool,
   edit effort: Int,
 ) -> Moves? {
+  bars = board.site.bars
   var moves = Moves(), pushing = Deque<(Size, Channel)>()
   moves[cell] = channel
   pushing.push_back((cell, channel))
@@ -98,9 +104,11 @@ fn slide_from(
       distance = if rises { was - to } else { to - was }
       if distance >= rival.gap { continue }
 
-      wanted = if rises { to + rival.gap } else { to - rival.gap }
-      if board.site.cells[rival.cell].is_locked or not 1 <= wanted <= board.site.channel_count {
-        return none
+      if board.site.cells[rival.cell].is_locked { return none }
+      wanted = try if rises {
+        bars.next_above(rival.cell, try to.checked_add(rival.gap - 1), board.site.channel_count)
+      } else {
+        bars.next_below(rival.cell, to - rival.gap + 1)
       }
 
       // Another rival may have pushed it further already.

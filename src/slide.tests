@@ -1,5 +1,5 @@
 import random
-import ./samples { all_plans, live, locked, new_cell, random_site, site_of }
+import ./samples { all_plans, live, locked, new_cell, random_site, site_of, with_random_bars }
 import ./legacy
 
 test "a row of radios slides up to a lock to make room" {
@@ -18,9 +18,11 @@ test "a row of radios slides up to a lock to make room" {
 }
 
 test "with any effort, a plan that's redone by sliding is still a plan, and no larger" {
+  has_bars = each(false, true)
   var rng = random.new(18), smaller = 0
   for _ in 0..2_000 {
-    site = random_site(edit rng, 6, rng.between(3, 6))
+    var site = random_site(edit rng, 6, rng.between(3, 6))
+    if has_bars { site = with_random_bars(edit rng, site) }
     plans = all_plans(site)
     var board = Board.of_plan(site, rng.choice(plans) else continue) else panic("it's a plan")
     before = board.retuned

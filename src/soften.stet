@@ -18,7 +18,7 @@ type Detours = Map<Size, Detour>
 type Best { channels: List<Channel?>, retuned: Int, detours: Detours = Map() }
 
 type Search {
-  highest: Size,  // The highest channel that's worth trying.
+  offer_count: Size,  // How many of a cell's allowed channels are worth trying.
   homes: List<Channel?>,
   best: Best,
   to_visit: List<Size> = [],  // The radios with a detour that this round has yet to search around.
@@ -58,9 +58,12 @@ fn Search.new(board: Board) -> Search {
   claim result.is_for(board) and result.best.retuned == board.retuned
 
   most_rivals = board.site.rivals.map(rivals => rivals.size).max() else 0
+
+  // Every radio needs a channel that's clear both before the work and after it. Bars may leave a
+  // rival just one channel to wait on, so then it has to be clear of that too.
+  moments = if board.site.bars.are_given { 3 } else { 2 }
   var search = Search {
-    // Up to here, every radio has a channel that's clear both before the work and after it.
-    highest: min(board.site.channel_count, 2 * most_rivals * (2 * widest_gap - 1) + 1),
+    offer_count: min(board.site.channel_count, moments * most_rivals * (2 * widest_gap - 1) + 1),
     homes: board.site.channels(),
     best: Best { channels: board.channels, retuned: board.retuned },
     is_pinned: List.filled(board.channels.size, false),
@@ -199,8 +202,8 @@ fn Search.hardest_to_place(
 
   var hardest: Size = 0, fewest = List<Offer>()
   for index, each in lifted {
-    @effort -= board.work_of_offers(each.cell) + @highest
-    offers = outward.priced_offers(board, @is_pinned, each, up_to: @highest)
+    @effort -= board.work_of_offers(each.cell) + @offer_count
+    offers = outward.priced_offers(board, @is_pinned, each, count: @offer_count)
       .filter(offer => offer.price <= allowance)
     if index == 0 or offers.size < fewest.size { (hardest, fewest) = (index, offers) }
     if fewest.is_empty() or @effort <= 0 { break }
