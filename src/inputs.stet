@@ -1,6 +1,8 @@
-// Reads the list of cells and the survey, which are both CSV files with a header row.
+// Reads the list of cells, the survey and the bars. The files are all CSV with a header row.
+import arrays
 import csv
 import unicode
+import ./bars { Span }
 import ./legacy { Reading }
 import ./site { Cell, Channel }
 import ./survey { weakest_dbm }
@@ -9,9 +11,9 @@ pub data Mistake { message: Text }
 
 fn mistake(line: Int, message: Str) -> Mistake { Mistake { message: "line {line}: {message}" } }
 
-// Passes each row's line number, and its trimmed values in the three named columns. The columns are
+// Passes each row's line number, and its trimmed values in the named columns. The columns are
 // required, so that a misspelled "locked" can't unlock every radio.
-fn each_row(text: Str, columns: [Str; 3], handle: fn(Int, Str, Str, Str) fails Mistake) {
+fn each_row<n>(text: Str, columns: [Str; n], handle: fn(Int, [Str; n]) fails Mistake) {
   {
     // A named reader would refuse two other columns that share a name.
     var reader = csv.reader(text, ',')
@@ -21,7 +23,7 @@ fn each_row(text: Str, columns: [Str; 3], handle: fn(Int, Str, Str, Str) fails M
       []
     }
 
-    at = columns.map(column => {
+    at = arrays.map(columns, column => {
       if names.count(name => name == column) > 1 {
         fail Mistake { message: "there's more than one column named {column}" }
       }
@@ -36,7 +38,7 @@ fn each_row(text: Str, columns: [Str; 3], handle: fn(Int, Str, Str, Str) fails M
         fail csv.ParseError { line: reader.line, kind: :wrong_cell_count }
       }
 
-      handle(reader.line, row[at[0]].trim(), row[at[1]].trim(), row[at[2]].trim())
+      handle(reader.line, arrays.map(at, index => row[index].trim()))
     }
   } catch csv.ParseError(e) {
     fail mistake(e.line, e.kind.message().text())
@@ -56,7 +58,7 @@ fn likeness(name: Str) -> Text {
 
 pub fn read_cells(text: Str, channel_count: Channel) -> List<Cell> {
   var cells = List<Cell>(), names = Set<Text>()
-  each_row(text, ["cell", "channel", "locked"], (line, name, channel_text, locked) => {
+  each_row(text, ["cell", "channel", "locked"], (line, [name, channel_text, locked]) => {
     key = likeness(name)
     if key.is_empty() or name.char_list().any(c => c.is_unsafe_to_print()) {
       fail mistake(line, "a cell needs a name that can be printed")
@@ -80,7 +82,7 @@ pub fn read_cells(text: Str, channel_count: Channel) -> List<Cell> {
 
 fn read_channel(line: Int, text: Str, channel_count: Channel) -> Channel? {
   if text.is_empty() { return none }
-  if text.to_int() is some(channel) and 1 <= channel <= channel_count { return channel }
+  if in_band(text, channel_count) is some(channel) { return channel }
   fail mistake(line, "the channel has to be from 1 to {channel_count}, or blank for a new cell")
 }
 
@@ -107,15 +109,19 @@ fn Spots.number_of(edit self, name: Str, line: Int) -> Size {
   number
 }
 
+fn positions_of(cells: [Cell]) -> Map<Str, Size> {
+  var positions = Map<Str, Size>()
+  for position, cell in cells { positions[cell.name] = position }
+  positions
+}
+
 pub fn read_survey(text: Str, cells: [Cell]) -> List<Reading> {
   claim if succeeds { survey.is_believable(result, cells.size) }
 
-  var positions = Map<Str, Size>()
-  for position, cell in cells { positions[cell.name] = position }
-
+  positions = positions_of(cells)
   var readings = List<Reading>(), spots = Spots {}
   var is_heard = List.filled(cells.size, false)
-  each_row(text, ["spot", "cell", "dbm"], (line, spot_name, name, level) => {
+  each_row(text, ["spot", "cell", "dbm"], (line, [spot_name, name, level]) => {
     invariant is_heard.size == cells.size and every reading in readings { reading.dbm < 0.0 }
     invariant every cell in 0..cells.size {
       if is_heard[cell] {
@@ -144,4 +150,53 @@ pub fn read_survey(text: Str, cells: [Cell]) -> List<Reading> {
 fn read_level(text: Str) -> F64? {
   dbm = try text.to_float()
   if dbm.is_finite() { dbm } else { none }
+}
+
+// Adds the file's bars to each cell's list in `by_cell`.
+pub fn read_cell_bars(
+  text: Str,
+  cells: [Cell],
+  channel_count: Channel,
+  edit by_cell: [List<Span>],
+) {
+  positions = positions_of(cells)
+  each_row(text, ["cell", "barred"], (line, [name, list]) => {
+    cell = positions.get(name) else fail mistake(line, "{name} isn't in the list of cells")
+    spans = read_spans(list, channel_count) catch e { fail mistake(line, e.message) }
+    by_cell[cell].append(spans)
+  })
+}
+
+const separators = ascii_set(", \t\r\n")
+
+// Reads a list such as "3,7-9", and leaves out what's above the band.
+pub fn read_spans(list: Str, channel_count: Channel) -> List<Span> {
+  var spans = List<Span>()
+  for item in list.split_in(separators) {
+    if item.is_empty() { continue }
+    (before, after) = item.cut('-')
+    (some(low), some(high)) = (significant_digits(before), significant_digits(after else before))
+      else fail Mistake { message: "{item} isn't a channel or a range, such as 3 or 7-9" }
+    if low.is_empty() or high.is_empty() { fail Mistake { message: "{item} has a number below 1" } }
+
+    // The numbers are compared as text, since they may be too large for an Int.
+    if (low.size, low) > (high.size, high) {
+      fail Mistake { message: "the range {item} runs backward" }
+    }
+
+    first = in_band(low, channel_count) else continue
+    spans.push(Span { first, last: in_band(high, channel_count) else channel_count })
+  }
+
+  spans
+}
+
+// A number without its leading zeros, or none if the text isn't digits alone.
+fn significant_digits(text: Str) -> Str? {
+  if text.is_empty() or not text.bytes.all(byte => byte.is_digit()) { return none }
+  text[text.skip(0, "0")..]
+}
+
+fn in_band(number: Str, channel_count: Channel) -> Channel? {
+  if number.to_int() is some(channel) and 1 <= channel <= channel_count { channel } else { none }
 }

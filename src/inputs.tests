@@ -145,3 +145,57 @@ test "a survey is refused just if a level is 0 or more, or a cell is always belo
     }
   }
 }
+
+fn ends_of(list: Str) -> List<(Int, Int)> {
+  read_spans(list, 10).map(span => (Int(span.first), Int(span.last)))
+}
+
+const huge = "99999999999999999999"
+
+test "a list of bars has channels and ranges, between commas or spaces" {
+  expect ends_of(each("3,7-9", "3 7-9", " 3, 7-9,", "03\t7-009")) == [(3, 3), (7, 9)]
+  expect ends_of("9-10 4-4 1-9") == [(9, 10), (4, 4), (1, 9)]
+  expect ends_of(each("", " ")).is_empty()
+}
+
+test "numbers above the band bar nothing, however large they are" {
+  expect ends_of("11 12-40 {huge} {huge}-1{huge} 8-{huge} 10-11") == [(8, 10), (10, 10)]
+}
+
+test "a number below 1 is refused" {
+  zero = each("0", "00", "0-3", "3-0")
+  expect ends_of("1,{zero}") fails Mistake { message } and message == "{zero} has a number below 1"
+}
+
+test "a backward range is refused, even above the band" {
+  range = each("4-3", "10-9", "12-011", "40-30", "{huge}-5", "1{huge}-{huge}")
+  expect ends_of(range) fails Mistake { message } and message == "the range {range} runs backward"
+}
+
+test "any other item is refused" {
+  item = each("-3", "3-", "-", "+3", "3--4", "1-2-3", "1.5", "x", "3;4", "1_0", "3\u{2013}4")
+  expect ends_of("1 {item}") fails Mistake { message }
+    and message == "{item} isn't a channel or a range, such as 3 or 7-9"
+}
+
+fn cell_bars(text: Str) -> List<List<Int>> {
+  var by_cell: List<List<Span>> = [[Span { first: 9, last: 9 }], [], []]
+  read_cell_bars(text, ["a", "b", "c"].map(name => Cell { name }), 10, edit by_cell)
+  by_cell.map(spans => spans.map(span => Int(span.first)))
+}
+
+test "a cell's rows of bars add up, and it may have none" {
+  expect cell_bars("\u{feff}Barred,notes, Cell\r\n\"1,3\",x, a\r\n,,b\r\n2,,a\r\n")
+    == [[9, 1, 3, 2], [], []]
+}
+
+test "a mistake in a file of bars is reported with its line" {
+  expect cell_bars("cell,barred\na,1\nd,") fails Mistake {
+    message: "line 3: d isn't in the list of cells",
+  }
+
+  expect cell_bars("cell,barred\na,0") fails Mistake { message: "line 2: 0 has a number below 1" }
+  expect cell_bars("cell,barred\na,1,2") fails Mistake { message }
+    and message.starts_with("line 2: ")
+  expect cell_bars("cell,bars\na,1") fails Mistake { message: "there's no column named barred" }
+}
