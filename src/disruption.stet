@@ -9,6 +9,7 @@ pub data Disruption {
   switched_off: Size,   // Live radios that are off for a while.
   locks_broken: Size,   // Locked radios that are touched at all.
   stranded: Size,       // Cells that end with no channel.
+  barred: Size,         // Cells that end on a channel that's barred for them.
 }
 
 pub fn measure(site: Site, steps: [Step]) -> Disruption {
@@ -42,5 +43,8 @@ pub fn measure(site: Site, steps: [Step]) -> Disruption {
     switched_off: was_off.count(cell => after[cell] is not none),
     locks_broken: touched.count(cell => site.cells[cell].is_locked),
     stranded: after.count(channel => channel is none),
+    barred: site.cells_where(
+      cell => after[cell] is some(channel) and not site.bars.allows(cell, channel)
+    ).size,
   }
 }

@@ -1,30 +1,38 @@
-// retune CELLS SURVEY --channels N [--effort N]
+// retune CELLS SURVEY --channels N [--bar LIST]... [--cell-bars FILE]... [--effort N]
 //
 // Prints the steps that fit a factory's new radio cells into its channel plan.
 import cli
 import io
 import system
+import ./bars { Bars, Span }
 import ./inputs
 import ./legacy { Legacy }
 import ./planner { NoPlan }
 import ./plans
 import ./report
 import ./safety
-import ./site { Channel, Site }
+import ./site { Cell, Channel, Site }
 import ./survey
 
 type Factor = Int where 1 <= it <= 1_000_000
 
 // Fits new radio cells into a channel plan, retuning few radios.
 data Options {
-  cells: cli.File,     // CSV with the columns cell, channel (blank if it's new) and locked
-  survey: cli.File,    // CSV with the columns spot, cell and dbm
-  channels: Channel,   // the band is the channels from 1 to N
-  effort: Factor = 1,  // search up to N times as long
+  cells: cli.File,            // CSV with the columns cell, channel (blank if it's new) and locked
+  survey: cli.File,           // CSV with the columns spot, cell and dbm
+  channels: Channel,          // the band is the channels from 1 to N
+  bar: List<Text>,            // channels that no cell may use, such as 3,7-9
+  cell_bars: List<cli.File>,  // CSV with the columns cell and barred (a LIST)
+  effort: Factor = 1,         // search up to N times as long
 }
 
 Options is cli.Cli {
-  cells as "CELLS", survey as "SURVEY", channels as "--channels N", effort as "--effort N"
+  cells as "CELLS",
+  survey as "SURVEY",
+  channels as "--channels N",
+  bar as "--bar LIST",
+  cell_bars as "--cell-bars FILE",
+  effort as "--effort N"
 }
 
 table Trouble | exit_code: u8 {
@@ -43,6 +51,28 @@ fn read_text(file: cli.File) -> Text {
   io.read_text(file.path()) catch e { fail bad_input("{e.unquoted()}") }
 }
 
+// Returns the spans that are barred for every cell, and those for each single cell.
+fn read_bars(options: Options, cells: [Cell]) -> (List<Span>, List<List<Span>>) {
+  for_all = inputs.read_spans(options.bar.join(","), options.channels) catch e {
+    fail bad_input("--bar: {e.message}")
+  }
+
+  var by_cell = List<List<Span>>()
+  for file in options.cell_bars {
+    by_cell.grow_to(cells.size, [])
+    inputs.read_cell_bars(
+      read_text(file),
+      cells,
+      options.channels,
+      edit by_cell,
+    ) catch inputs.Mistake(e) {
+      fail bad_input("{file.text()}: {e.message}")
+    }
+  }
+
+  (for_all, by_cell)
+}
+
 fn load_site(options: Options) -> Site {
   // The site has the band that was asked for, the cells that were read, and the survey's own map.
   claim if succeeds { result.channel_count == options.channels }
@@ -52,6 +82,17 @@ fn load_site(options: Options) -> Site {
 
   claim if succeeds {
     any inputs.read_survey(_, _) returned heard { survey.is_map_of(heard, result.pairs) }
+  }
+
+  // It bars just what was read.
+  claim if succeeds {
+    any read_bars(_, _) returned listed {
+      every cell: Int {
+        every channel: Int {
+          result.bars.is_barred(cell, channel) == bars.is_listed(listed.0, listed.1, cell, channel)
+        }
+      }
+    }
   }
 
   // Nothing is planned on a reading that can't be right, or for a cell that was never really heard.
@@ -67,6 +108,10 @@ fn load_site(options: Options) -> Site {
     fail bad_input("{options.cells.text()}: {e.message}")
   }
 
+  (for_all, by_cell) = read_bars(options, cells)
+  are_given = not options.bar.is_empty() or not options.cell_bars.is_empty()
+  barred = if are_given { Bars.of(for_all, by_cell) } else { Bars.not_given() }
+
   all_readings = inputs.read_survey(read_text(options.survey), cells) catch inputs.Mistake(e) {
     fail bad_input("{options.survey.text()}: {e.message}")
   }
@@ -77,7 +122,7 @@ fn load_site(options: Options) -> Site {
     fail Failure { trouble: :wrong_map, message: report.wrong_map_text(cells, wrong) }
   }
 
-  Site.new(options.channels, cells, pairs, survey.cells_by_spot(readings))
+  Site.new(options.channels, cells, pairs, survey.cells_by_spot(readings), barred)
 }
 
 spec fn as_plan(answer: [Int]) -> [Channel?] { answer.map(channel => Channel.of(channel)) }

@@ -83,7 +83,7 @@ pub fn plan_text(site: Site, plan: Plan, old_plan: [Channel?]) -> Text {
   theirs = disruption.measure(site, order.old_module_order(site, old_plan))
   size = size_verdict(ours.retuned, plan.fewest_possible)
   prove is_true_verdict(site, plan, size.bytes)
-  "{steps_text(site, plan.steps)}\n{outages}\n{size}\n\n{comparison(ours, theirs)}"
+  "{steps_text(site, plan.steps)}\n{outages}\n{size}\n\n{comparison(ours, theirs, site.bars.are_given)}"
 }
 
 fn size_verdict(retuned: Size, fewest_possible: Int) -> Text {
@@ -91,8 +91,8 @@ fn size_verdict(retuned: Size, fewest_possible: Int) -> Text {
   "A plan that retunes fewer radios may exist, but none retunes fewer than {fewest_possible}."
 }
 
-fn comparison(ours: Disruption, theirs: Disruption) -> Text {
-  rows: List<List<Text>> = [
+fn comparison(ours: Disruption, theirs: Disruption, has_bars: Bool) -> Text {
+  var rows: List<List<Text>> = [
     ["", "This plan", "Old module"],
     ["Radios retuned", "{ours.retuned}", "{theirs.retuned}"],
     ["Radios retuned twice", "{ours.retuned_twice}", "{theirs.retuned_twice}"],
@@ -100,6 +100,10 @@ fn comparison(ours: Disruption, theirs: Disruption) -> Text {
     ["Locked radios disturbed", "{ours.locks_broken}", "{theirs.locks_broken}"],
     ["Cells left without a channel", "{ours.stranded}", "{theirs.stranded}"],
   ]
+
+  if has_bars {
+    rows.push(["Cells left on a barred channel", "{ours.barred}", "{theirs.barred}"])
+  }
 
   unicode.format_table(rows, [:left, :right, :right])
 }
