@@ -279,9 +279,9 @@ test "one reading of exactly -80 is enough, whatever is beside it" with scenario
 }
 
 // Every one of these cells is heard at one spot, at -55.
-fn retune_hall(cells: [Text], channels: Int) -> CommandResult {
+fn retune_hall(cells: [Text], channels: Int, options: Str = "") -> CommandResult {
   rows = cells.map(cell => "hall,{cell.cut(',').0},-55\n").join("")
-  retune(cells.join("\n"), "--channels {channels}", "spot,cell,dbm\n{rows}")
+  retune(cells.join("\n"), "--channels {channels} {options}", "spot,cell,dbm\n{rows}")
 }
 
 // The radios r1, r2 and so on, 3 channels apart.
@@ -530,4 +530,11 @@ test "a billion channels can be barred, and the old module's figures ignore that
 
         """,
     }
+}
+
+test "a hall has no plan if the channels that are left can't hold its cells" with scenarios {
+  expect retune_hall(radios_from(1, 16) + ["new,,"], 50, "--bar 25-26") == refusal(
+    1,
+    "there's no plan: making room for new needs more channels, fewer locks or fewer bars",
+  )
 }
