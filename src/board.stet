@@ -70,6 +70,11 @@ pub fn Board.is_retuning(self, cell: Size, channel: Channel?) -> Bool {
 pub fn Board.is_away(self, cell: Size) -> Bool { @is_retuning(cell, @channels[cell]) }
 pub fn Board.is_new(self, cell: Size) -> Bool { @home(cell) is none }
 
+// Whether it's a live radio on a channel that's barred for it, which every plan retunes.
+pub fn Board.has_to_move(self, cell: Size) -> Bool {
+  not @is_new(cell) and @usable_home(cell) is none
+}
+
 pub fn Board.set(edit self, cell: Size, channel: Channel?) {
   @retuned += Int(@is_retuning(cell, channel)) - Int(@is_retuning(cell, @channels[cell]))
   @channels[cell] = channel

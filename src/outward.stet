@@ -6,7 +6,7 @@
 // that it moves too.
 import ./board { Board, Offer }
 import ./low_plans { is_in_the_way, is_low_or_home, is_low_plan }
-import ./plans { channel_in, has_no_plan, home_of, is_retuned, needs_at_least, retunings }
+import ./plans { channel_in, has_no_plan, home_of, is_plan, is_retuned, needs_at_least, retunings }
 import ./site { Channel, Site }
 
 part proofs/outward
@@ -51,8 +51,9 @@ pub fn fit(edit board: Board, cells: [Size], effort: Int, most: Int = Int.max_va
   }
 
   var search = Search { effort, is_pinned: List.filled(board.channels.size, false) }
-  lifted = cells.map(cell => Lifted { cell, is_paid: false })
-  var allowance = 0
+  (lifted, paid) = line_up(board, cells)
+  proof paid_cells_are_retuned(board, lifted)
+  var allowance = paid
   while allowance <= most {
     invariant identical(board.site, old board.site) and board.channels == old board.channels
 
@@ -61,7 +62,7 @@ pub fn fit(edit board: Board, cells: [Size], effort: Int, most: Int = Int.max_va
 
     spec pins = search.is_pinned
     search.was_cut_off = false
-    match search.place_all(edit board, lifted, allowance, 0) {
+    match search.place_all(edit board, lifted, allowance - paid, 0) {
       :fitted => return :fitted(allowance)
       :out_of_effort => return :needs_at_least(allowance)
       :dead_end => {
@@ -74,6 +75,13 @@ pub fn fit(edit board: Board, cells: [Size], effort: Int, most: Int = Int.max_va
   }
 
   :needs_at_least(allowance)
+}
+
+// Also returns how many are paid for from the start, which are those that have to leave a barred
+// channel. Otherwise each allowance that's too small for them would be tried in every way.
+pub fn line_up(board: Board, cells: [Size]) -> (List<Lifted>, Int) {
+  lifted = cells.map(cell => Lifted { cell, is_paid: board.has_to_move(cell) })
+  (lifted, lifted.count(each => each.is_paid))
 }
 
 fn Search.place_all(

@@ -441,3 +441,11 @@ test "the first cell that its bars leave nowhere to be is named, before any othe
   )
   expect plan_alone(with_bars(site, [1, 2]), usual_effort) fails :locked_on_bar(0, 1)
 }
+
+test "clearing a channel is called the smallest plan, however many radios are on it" {
+  count = each(30, 3_000)
+  cells = List.filled_by(count, at => live(1 + at % 2))
+  line = site_of(9, cells, List.filled_by(count - 1, at => (Size(at), Size(at + 1), 1)))
+  found = plan_alone(with_bars(line, [1]), floor_effort)
+  expect found.steps.size == count / 2 and found.fewest_possible == count / 2
+}

@@ -114,9 +114,10 @@ fn Search.refit(edit self, edit board: Board, group: [Size]) -> Bool {
     board.set(cell, none)
   }
 
-  lifted = board.send_home(group).map(cell => Lifted { cell, is_paid: false })
+  left = board.send_home(group)
+  (lifted, paid) = outward.line_up(board, left)
   @touched = copy group
-  if @place_all(edit board, lifted, @best.retuned - board.retuned, 0) { return true }
+  if @place_all(edit board, lifted, @best.retuned - board.retuned - paid, 0) { return true }
 
   for at, cell in group {
     invariant every other, was in old board.channels {

@@ -352,6 +352,52 @@ proof fn no_offer_is_left(
   }
 }
 
+// Only radios that have to leave a barred channel are paid for.
+spec fn are_rightly_paid(site: Site, lifted: [Lifted]) -> Bool {
+  every each in lifted {
+    if each.is_paid {
+      home_of(site, each.cell) is some(home) and site.bars.is_barred(each.cell, home)
+    }
+  }
+}
+
+spec fn paid_for(lifted: [Lifted]) -> Int { lifted.count(each => each.is_paid) }
+
+// A plan retunes the radios that are paid for, besides those that it owes.
+proof fn plan_pays_for_lifted(board: Board, lifted: [Lifted], plan: [Channel?]) {
+  require lifted.all_distinct(each => each.cell),
+    every each in lifted {
+      channel_in(board.channels, each.cell) is none and each.cell < board.channels.size
+    }
+
+  require are_rightly_paid(board.site, lifted), is_plan(board.site, plan)
+  claim paid_for(lifted) + owed(board, lifted, plan) <= retunings(board.site, plan)
+
+  cells = lifted.map(each => each.cell)
+  count_among_all(cells, board.channels.size, cell => is_retuned(board.site, plan, cell))
+  prove paid_for(lifted) + owed_by_lifted(board.site, lifted, plan)
+    <= cells.count(cell => is_retuned(board.site, plan, cell))
+  prove owed_at_home(board, plan) + range_list(0, board.channels.size)
+      .count(cell => is_retuned(board.site, plan, cell) and any each in cells { each == cell })
+    <= retunings(board.site, plan)
+}
+
+proof fn paid_cells_are_retuned(board: Board, lifted: [Lifted]) {
+  require lifted.all_distinct(each => each.cell),
+    every each in lifted {
+      channel_in(board.channels, each.cell) is none and each.cell < board.channels.size
+    }
+
+  require are_rightly_paid(board.site, lifted)
+  claim needs_at_least(board.site, paid_for(lifted))
+
+  prove every plan: List<Channel?> {
+    if is_plan(board.site, plan) { retunings(board.site, plan) >= paid_for(lifted) }
+  } by {
+    plan_pays_for_lifted(board, lifted, plan)
+  }
+}
+
 // With nothing pinned, the branch has every low plan, and none owes more than it retunes.
 proof fn dead_end_rules_out_plans(
   board: Board,
@@ -360,24 +406,18 @@ proof fn dead_end_rules_out_plans(
   allowance: Int,
   was_cut_off: Bool,
 ) {
-  require are_waiting(board, pins, lifted), not pins.has(true)
-  require is_dead_end(board, pins, lifted, allowance, was_cut_off)
+  require are_waiting(board, pins, lifted), not pins.has(true), are_rightly_paid(board.site, lifted)
+  require is_dead_end(board, pins, lifted, allowance - paid_for(lifted), was_cut_off)
   claim if board.has_locks_at_home() {
     needs_at_least(board.site, allowance + 1) and (was_cut_off or has_no_plan(board.site))
   }
 
   if board.has_locks_at_home() {
-    cells = lifted.map(each => each.cell)
     prove every plan: List<Channel?> {
       if is_low_plan(board.site, plan) { was_cut_off and retunings(board.site, plan) > allowance }
     } by {
       prove is_in_branch(board, pins, plan)
-      count_among_all(cells, board.channels.size, cell => is_retuned(board.site, plan, cell))
-      prove owed_by_lifted(board.site, lifted, plan)
-        <= cells.count(cell => is_retuned(board.site, plan, cell))
-      prove owed_at_home(board, plan) + range_list(0, board.channels.size)
-          .count(cell => is_retuned(board.site, plan, cell) and any each in cells { each == cell })
-        <= retunings(board.site, plan)
+      plan_pays_for_lifted(board, lifted, plan)
     }
 
     low_plans.bound_holds_for_all(board.site, allowance + 1)
