@@ -48,6 +48,7 @@ pub type Bars {
   pub readonly for_all: ChannelSet = ChannelSet {},
   pub readonly by_cell: List<ChannelSet> = [],  // A cell that's past the end has none of its own.
 }
+  claim @are_given or (@for_all.spans.is_empty() and @by_cell.is_empty())
 
 pub fn Bars.not_given() -> Bars { Bars {} }
 
@@ -126,6 +127,7 @@ pub fn Bars.lowest_allowed(self, cell: Size, count: Size, top: Channel) -> List<
   }
 
   var allowed = List<Channel>()
+  allowed.reserve(count)
   while allowed.size < count and @next_above(cell, allowed.last() else 0, top) is some(next) {
     allowed.push(next)
   }

@@ -176,11 +176,9 @@ pub fn Board.offers(self, cell: Size, toll: fn(Size) -> Size?, count: Size = 0) 
     }
   }
 
-  var offers = @site.bars.lowest_allowed(cell, max(@count_needed(cell), count), @site.channel_count)
-    .map(channel => Offer { channel, price: 0 })
-  if @usable_home(cell) is some(home) and home > (offers.last()?.channel else 0) {
-    offers.push(Offer { channel: home, price: 0 })
-  }
+  wanted = max(@count_needed(cell), min(count, @site.channel_count))
+  var offers = @unpriced_offers(cell, wanted)
+  plain_count = if @site.bars.are_given { 0 } else { wanted }
 
   spec unpriced = offers
   for at, rival in @site.rivals[cell] {
@@ -189,11 +187,51 @@ pub fn Board.offers(self, cell: Size, toll: fn(Size) -> Size?, count: Size = 0) 
       offer.channel == unpriced[i].channel and offer.is_priced(rivals[..at], @channels, toll)
     }
 
+    spec before = offers
     theirs = @channels[rival.cell] else continue
-    charge_around(edit offers, theirs, rival.gap, toll(rival.cell))
+    price = toll(rival.cell)
+    start = count_up_to(offers, theirs - rival.gap, plain_count)
+    end = count_up_to(offers, theirs.saturating_add(rival.gap - 1), plain_count)
+    for next in start..end {
+      invariant offers.size == before.size
+      invariant every i, offer in offers {
+        offer.channel == before[i].channel
+          and offer.price
+            == if start <= i < next { charged(before[i].price, price) } else { before[i].price }
+      }
+
+      offers[next].charge(price)
+    }
   }
 
   offers.retain(offer => offer.price != withdrawn)
+  offers
+}
+
+// The cell's first `count` allowed channels, and its home if that's allowed and higher.
+inline fn Board.unpriced_offers(self, cell: Size, count: Size) -> List<Offer> {
+  proved require cell < @channels.size and @count_needed(cell) <= count <= @site.channel_count
+  claim are_rising(result) and every offer in result { offer.price == 0 }
+  claim @site.bars.are_given or start_plainly(result, count)
+  claim every channel: Channel {
+    if is_low_or_home(@site, cell, channel) {
+      any offer in result { offer.channel == channel }
+    }
+  }
+
+  var offers = if @site.bars.are_given {
+    @site.bars.lowest_allowed(cell, count, @site.channel_count)
+      .map(channel => Offer { channel, price: 0 })
+  } else {
+    List.filled_by(count, index => Offer { channel: index + 1, price: 0 })  // This is much quicker.
+  }
+
+  if @home(cell) is some(home)
+      and home > (offers.last()?.channel else 0)
+      and @site.bars.allows(cell, home) {
+    offers.push(Offer { channel: home, price: 0 })
+  }
+
   offers
 }
 
@@ -203,36 +241,19 @@ spec fn are_rising(offers: [Offer]) -> Bool {
   }
 }
 
-// Charges the offers that are less than `gap` from a rival's channel.
-fn charge_around(edit offers: [Offer], theirs: Channel, gap: Gap, toll: Size?) {
-  proved require are_rising(offers)
-  claim every i, was in old offers {
-    is_near = theirs - gap < was.channel < theirs + gap
-    offers[i].channel == was.channel
-      and offers[i].price == if is_near { charged(was.price, toll) } else { was.price }
-  }
-
-  start = count_up_to(offers, max(theirs - gap, 0))
-  for at in start..offers.size {
-    invariant every i, was in old offers {
-      offers[i].channel == was.channel
-        and offers[i].price == if start <= i < at { charged(was.price, toll) } else { was.price }
-    }
-
-    if offers[at].channel - theirs >= gap { return }
-    offers[at].charge(toll)
-  }
+// The first `count` offers are for the channels 1, 2, 3 and so on.
+spec fn start_plainly(offers: [Offer], count: Int) -> Bool {
+  count <= offers.size and every i in 0..count { offers[i].channel == i + 1 }
 }
 
 // How many of the offers are for this channel or a lower one.
-fn count_up_to(offers: [Offer], channel: Int) -> Size {
-  proved require are_rising(offers) and channel >= 0
+fn count_up_to(offers: [Offer], channel: Int, plain_count: Size) -> Size {
+  proved require are_rising(offers) and start_plainly(offers, plain_count)
   claim result <= offers.size
     and every i, offer in offers { (i < result) == (offer.channel <= channel) }
 
-  // Where nothing is barred, there's no need to search.
-  if offers.get(channel) is some(next) and next.channel - 1 == channel { return channel }
-  offers.partition_point(offer => offer.channel <= channel)
+  if channel <= plain_count { return max(channel, 0) }
+  plain_count + offers[plain_count..].partition_point(offer => offer.channel <= channel)
 }
 
 const withdrawn = -1
