@@ -9,7 +9,7 @@ pub spec fn is_among(channel: Int, spans: [Span]) -> Bool {
   any span in spans { span.first <= channel <= span.last }
 }
 
-pub type ChannelSet { pub readonly spans: List<Span> = [] }
+pub type ChannelSet { pub readonly spans: List<Span> = [], size: Int = 0 }
   claim are_in_order(@spans)
 
 spec fn are_in_order(spans: [Span]) -> Bool {
@@ -31,7 +31,7 @@ fn ChannelSet.of(listed: [Span]) -> ChannelSet {
     }
   }
 
-  ChannelSet { spans }
+  ChannelSet { spans, size: spans.sum(span => span.last - span.first + 1) }
 }
 
 // The span that holds this channel, if it's in the set.
@@ -133,6 +133,15 @@ pub fn Bars.lowest_allowed(self, cell: Size, count: Size, top: Channel) -> List<
   }
 
   allowed
+}
+
+// Roughly the work of `lowest_allowed`, which doesn't grow with the length of a span. No span may
+// go above `top`.
+pub fn Bars.work_of_listing(self, cell: Size, count: Size, top: Channel) -> Size {
+  own = @by_cell.get(cell) else return min(count, top - @for_all.size)
+
+  // The two sets may take turns to bar a long stretch.
+  min(count, top - max(@for_all.size, own.size)) + min(@for_all.spans.size, own.spans.size)
 }
 
 // The cell's highest allowed channel that's below `ceiling`.

@@ -122,7 +122,9 @@ pub fn Board.count_needed(self, cell: Size) -> Size {
 
 // Roughly the work of one call of `offers`, which is the unit that searches count their effort in.
 pub fn Board.work_of_offers(self, cell: Size) -> Int {
-  20 + @site.rivals[cell].size + @count_needed(cell)
+  20
+    + @site.rivals[cell].size
+    + @site.bars.work_of_listing(cell, @count_needed(cell), @site.channel_count)
 }
 
 // Whether a rival that has to stay where it is blocks this channel.

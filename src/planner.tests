@@ -1,9 +1,11 @@
 import random
+import ./bars { Bars, Span }
 import ./floors { any_plan_within, has_plan_within, random_floor }
 import ./halls { fewest_in_hall, random_hall }
 import ./samples {
   all_plans, live, locked, new_cell, random_site, site_of, tune, with_bars, with_random_bars,
 }
+import ./site { Cell }
 
 // Plans with no help from the old module.
 fn plan_alone(site: Site, effort: Effort) -> Plan { plan(site, site.cells.map(_ => none), effort) }
@@ -448,4 +450,34 @@ test "clearing a channel is called the smallest plan, however many radios are on
   line = site_of(9, cells, List.filled_by(count - 1, at => (Size(at), Size(at + 1), 1)))
   found = plan_alone(with_bars(line, [1]), floor_effort)
   expect found.steps.size == count / 2 and found.fewest_possible == count / 2
+}
+
+// The same site, moved up the band, with all the channels below it barred.
+fn raised(site: Site, rise: Channel) -> Site {
+  cells =
+    site.cells.map(cell => Cell { ..cell, channel: cell.channel.map(home => Channel(home + rise)) })
+  Site.new(
+    site.channel_count + rise,
+    cells,
+    site.pairs,
+    [],
+    Bars.of([Span { first: 1, last: rise }], []),
+  )
+}
+
+test "a long bar takes no more effort than a short one, even at the very top of the numbers" {
+  var rng = random.new(24), plans = 0
+  for seed in 0..100 {
+    floor = random_floor(seed, 10, 16)
+    effort = Effort { overall: rng.between(1_000, 100_000), local: rng.between(100, 1_000) }
+    found = [1, 1_000_000_000, Int.max_value() - floor.channel_count].map(rise => {
+      ours = plan_alone(raised(floor, rise), effort) catch _ { return none }
+      (ours.fewest_possible, ours.steps.map(step => (step.cell, step.channel.map(to => to - rise))))
+    })
+
+    expect found[1] == found[0] and found[2] == found[0]
+    if found[0] is not none { plans += 1 }
+  }
+
+  expect plans > 50
 }

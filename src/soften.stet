@@ -203,7 +203,8 @@ fn Search.hardest_to_place(
 
   var hardest: Size = 0, fewest = List<Offer>()
   for index, each in lifted {
-    @effort -= board.work_of_offers(each.cell) + @offer_count
+    @effort -= board.work_of_offers(each.cell)
+      + board.site.bars.work_of_listing(each.cell, @offer_count, board.site.channel_count)
     offers = outward.priced_offers(board, @is_pinned, each, count: @offer_count)
       .filter(offer => offer.price <= allowance)
     if index == 0 or offers.size < fewest.size { (hardest, fewest) = (index, offers) }
