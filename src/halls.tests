@@ -2,8 +2,8 @@
 // counting, which shares nothing with the searches.
 import random
 import ./legacy { Gap }
-import ./samples { live, locked, new_cell, site_of }
-import ./site { Site }
+import ./samples { is_barred, live, locked, new_cell, site_of, with_bars }
+import ./site { Channel, Site }
 
 // The radios fill the band, apart from a few odd channels here and there. The list is in no order.
 pub fn random_hall(edit rng: random.Rng, radio_count: Size, new_count: Size) -> Site {
@@ -26,24 +26,59 @@ pub fn random_hall(edit rng: random.Rng, radio_count: Size, new_count: Size) -> 
   site_of(channel + odd_channels[radio_count], cells, pairs)
 }
 
+// Bars a few stretches of a hall's band, but no locked radio's channel. Then it widens the band
+// until there's just enough room.
+pub fn with_holes(edit rng: random.Rng, hall: Site) -> Site {
+  var barred = List<Channel>()
+  for _ in 0..rng.between(1, 3) {
+    first = rng.between(1, hall.channel_count)
+    for channel in first..=min(first + rng.below(5), hall.channel_count) { barred.push(channel) }
+  }
+
+  barred.retain(channel => not hall.cells.any(cell => cell.is_locked and cell.channel == channel))
+  var top = hall.channel_count
+  loop {
+    wider = with_bars(Site.new(top, hall.cells, hall.pairs), barred)
+    if fewest_in_hall(wider) is not none { return wider }
+    top += 1
+  }
+}
+
+// How many cells fit above a radio on `low`, up to and including one on `high`.
+fn room_between(hall: Site, low: Int, high: Int) -> Int {
+  gap = hall.pairs[0].gap
+  var count = 1, channel = low + gap
+  while channel <= high - gap {
+    if is_barred(hall, 0, channel) {
+      channel += 1
+    } else {
+      (count, channel) = (count + 1, channel + gap)
+    }
+  }
+
+  count
+}
+
 // The fewest retunings, or none if there's no plan. The radios that stay divide the band into
 // stretches, and those have to hold all the other cells.
 pub fn fewest_in_hall(hall: Site) -> Int? {
   gap = hall.pairs[0].gap
-  radios = hall.cells.filter_map(cell => cell.channel.map(home => (home, cell.is_locked))).sorted()
+  all_radios = hall.cells.filter_map(cell => cell.channel.map(home => (home, cell.is_locked)))
+  radios = all_radios.filter(each => not is_barred(hall, 0, each.0)).sorted()
   posts: List<(Int, Bool)> = [(1 - gap, true)]
     + radios.map(each => (Int(each.0), each.1))
     + [(hall.channel_count + gap, true)]
 
   // For each post that stays and each number of retunings below it, the most cells that fit there.
   var most = List.filled(posts.size, Map<Int, Int>())
-  most[0][0] = -1
+  most[0][all_radios.size - radios.size] = -1
   for high in 1..posts.size {
     var reached = Map<Int, Int>()
     for low in reverse 0..high {
+      room = room_between(hall, posts[low].0, posts[high].0)
       for retuned, held in most[low] {
         edit best = reached.get_or_insert(retuned + high - low - 1, 0)
-        best = max(best, held + (posts[high].0 - posts[low].0) / gap)
+        best = max(best, held + room)
       }
 
       if posts[low].1 { break }

@@ -56,6 +56,7 @@ pub fn plan(site: Site, old_plan: [Channel?], effort: Effort) -> Plan {
   }
 
   var (board, fewest_possible) = search(site, old_plan, effort)
+  slide.untangle(edit board)
   old_board = Board.of_plan(site, old_plan)
   if old_board is some(usable) and usable.retuned == board.retuned and rank(usable) < rank(board) {
     board = copy usable
@@ -64,6 +65,7 @@ pub fn plan(site: Site, old_plan: [Channel?], effort: Effort) -> Plan {
   // In a hall, the searches tend to shuffle radios that only had to slide along.
   var slid = copy board
   slide.redo(edit slid, effort.overall)
+  slide.untangle(edit slid)
   if rank(slid) < rank(board) { board = slid }
 
   soften.soften(edit board, effort.overall)

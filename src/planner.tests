@@ -1,9 +1,10 @@
 import random
 import ./bars { Bars, Span }
 import ./floors { any_plan_within, has_plan_within, random_floor }
-import ./halls { fewest_in_hall, random_hall }
+import ./halls { fewest_in_hall, random_hall, with_holes }
 import ./samples {
-  all_plans, live, locked, new_cell, random_site, site_of, tune, with_bars, with_random_bars,
+  all_plans, is_barred, live, locked, new_cell, random_site, site_of, tune, with_bars,
+  with_random_bars,
 }
 import ./site { Cell }
 
@@ -331,6 +332,9 @@ test "counting a hall's retunings agrees with brute force" {
   for _ in 0..200 {
     hall = random_hall(edit rng, rng.between(1, 3), rng.between(1, 2))
     expect fewest_in_hall(hall) == fewest_retunings(hall)
+
+    holed = with_holes(edit rng, hall)
+    expect fewest_in_hall(holed) == fewest_retunings(holed)
   }
 }
 
@@ -480,4 +484,24 @@ test "a long bar takes no more effort than a short one, even at the very top of 
   }
 
   expect plans > 50
+}
+
+test "a hall with just enough room left by its bars gets a plan with no detour" {
+  set_time_limit(120s)
+  var rng = random.new(25), long_rows = 0
+  for _ in 0..160 {
+    new_count = [0, 1, 1, 2][rng.below(4)]
+    whole = random_hall(edit rng, rng.between(4, 30), new_count)
+    hall = with_holes(edit rng, whole)
+    fewest = fewest_in_hall(hall) else panic("the band was widened until it had a plan")
+    (retuned, outages, step_count) = harm(hall, plan_alone(hall, floor_effort).steps)
+    expect outages == 0 and step_count == retuned + new_count
+
+    homeless =
+      hall.cells.count(cell => cell.channel is none or is_barred(hall, 0, cell.channel else 1))
+    expect retuned == fewest or homeless > 1
+    if fewest >= 10 { long_rows += 1 }
+  }
+
+  expect long_rows > 20
 }

@@ -58,6 +58,41 @@ fn redo_group(edit board: Board, group: [Size], edit effort: Int) {
   for (cell, channel) in reverse undo { board.set(cell, channel) }
 }
 
+// A radio that leaves a barred channel is fitted wherever there's room, as if it were new. But it's
+// on the air until its step, so it may be in the way of those that it jumps over. Wherever the
+// linked radios can share out their new channels in the order of their homes, none has to jump.
+pub fn untangle(edit board: Board) {
+  claim identical(board.site, old board.site) and board.retuned <= old board.retuned
+
+  var is_tried = List.filled(board.channels.size, false), trial = copy board.channels
+  for cell in 0..board.channels.size {
+    if is_tried[cell] or not board.has_to_move(cell) { continue }
+    group = trim.changed_near(board, cell, board.channels.size)
+    for member in group { is_tried[member] = true }
+    untangle_group(edit board, group.filter(member => board.is_away(member)), edit trial)
+  }
+}
+
+// `trial` is room to work in, and holds the board's channels before and after.
+fn untangle_group(edit board: Board, movers: [Size], edit trial: List<Channel?>) {
+  proved require movers.all_distinct(cell => cell)
+    and every cell in movers { cell < board.channels.size and board.is_away(cell) }
+  claim identical(board.site, old board.site) and board.retuned <= old board.retuned
+
+  channels = movers.filter_map(cell => board.channels[cell]).sorted()
+  for at, cell in movers.sorted_by(cell => board.home(cell) else 0) { trial[cell] = channels[at] }
+
+  is_plan = movers.all(cell => {
+    trial[cell] is some(channel)
+      and board.site.bars.allows(cell, channel)
+      and board.site.is_clear(cell, channel, trial)
+  })
+
+  for cell in movers {
+    if is_plan { board.set(cell, trial[cell]) } else { trial[cell] = board.channels[cell] }
+  }
+}
+
 // The moves that put the cell on the board with the fewest retunings. Once it has found any, it
 // leaves an equal share of the effort to each of the `cell_count` cells that are to be fitted.
 fn cheapest_slide(board: Board, cell: Size, cell_count: Int, edit effort: Int) -> Moves? {

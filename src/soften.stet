@@ -59,9 +59,9 @@ fn Search.new(board: Board) -> Search {
 
   most_rivals = board.site.rivals.map(rivals => rivals.size).max() else 0
 
-  // Every radio needs a channel that's clear both before the work and after it. Bars may leave a
-  // rival just one channel to wait on, so then it has to be clear of that too.
-  moments = if board.site.bars.are_given { 3 } else { 2 }
+  // Every radio needs a channel that's clear both before the work and after it. A rival's own bars
+  // may leave it just one channel to wait on, so then it has to be clear of that too.
+  moments = if board.site.bars.by_cell.any(own => not own.spans.is_empty()) { 3 } else { 2 }
   var search = Search {
     offer_count: min(board.site.channel_count, moments * most_rivals * (2 * widest_gap - 1) + 1),
     homes: board.site.channels(),
