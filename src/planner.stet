@@ -165,6 +165,14 @@ fn search(site: Site, old_plan: [Channel?], effort: Effort) -> (Board, Int) {
     fail NoPlan.gave_up
   }
 
+  // Clearing a channel retunes radios all over the site. Every group is then full and slow to
+  // search.
+  forced = lifted.count(cell => board.has_to_move(cell))
+  if forced > 0 {
+    search_count = trim.group_sizes.size * (board.retuned - forced) + 1
+    trim_effort = min(trim_effort, 5 * effort.overall / search_count)
+  }
+
   trim.trim(edit board, trim_effort)
   (board, fewest_possible)
 }

@@ -8,7 +8,9 @@ pub const group_sizes = [1, 3, 6, 12, 24]
 pub fn trim(edit board: Board, effort: Int) {
   for size in group_sizes {
     for cell in 0..board.channels.size {
-      if board.is_away(cell) { refit(edit board, changed_near(board, cell, size), effort) }
+      // A radio that left a barred channel can't go home, but it may be in another's group.
+      if not board.is_away(cell) or board.has_to_move(cell) { continue }
+      refit(edit board, changed_near(board, cell, size), effort)
     }
   }
 }

@@ -45,22 +45,29 @@ def is_clear(cell, channel, live, gaps):
     return all(abs(channel - live[other]) >= gap for other, gap in gaps[cell].items() if other in live)
 
 
-Column = collections.namedtuple("Column", "retuned twice off locked stranded")
+Column = collections.namedtuple("Column", "retuned twice off locked stranded barred", defaults=[None])
 ROWS = Column(
     "Radios retuned", "Radios retuned twice", "Radios switched off temporarily",
-    "Locked radios disturbed", "Cells left without a channel",
+    "Locked radios disturbed", "Cells left without a channel", "Cells left on a barred channel",
 )
 
 
-def read_columns(totals):
+class Bars(collections.namedtuple("Bars", "for_all by_cell")):
+    """A range of channels for every cell, and one for each of some cells."""
+
+    def has(self, cell, channel):
+        return channel in self.for_all or channel in self.by_cell.get(cell, ())
+
+
+def read_columns(totals, bars):
     header, *lines = totals.splitlines()
     assert header.split() == "This plan Old module".split(), header
     labels, ours, theirs = zip(*(line.rsplit(maxsplit=2) for line in lines))
-    assert labels == ROWS, totals
+    assert labels == (ROWS if bars else ROWS[:-1]), totals
     return Column(*map(int, ours)), Column(*map(int, theirs))
 
 
-def check_old_column(printed, cells, start, locked, gaps, band):
+def check_old_column(printed, cells, start, locked, gaps, band, bars):
     plan = {}
     for cell in cells:
         clear = (channel for channel in range(1, band + 1) if is_clear(cell, channel, plan, gaps))
@@ -71,6 +78,7 @@ def check_old_column(printed, cells, start, locked, gaps, band):
     assert printed.retuned == len(movers), printed
     assert printed.locked == sum(plan.get(cell) != start[cell] for cell in locked), printed
     assert printed.stranded == len(cells) - len(plan), printed
+    assert not bars or printed.barred == sum(bars.has(*each) for each in plan.items()), printed
 
     # Which radios step aside is the program's choice. But one has to wherever two wait for each
     # other, and only those that a ring holds up may.
@@ -92,7 +100,7 @@ def check_old_column(printed, cells, start, locked, gaps, band):
     assert len(paired) // 2 <= printed.twice + printed.off <= len(held_up), printed
 
 
-def carry_out(printed, cells, start, locked, gaps, band):
+def carry_out(printed, cells, start, locked, gaps, band, bars=None):
     """Checks every rule against the printed text, and returns the comparison's two columns."""
     steps, summary, totals = printed.split("\n\n")
     live, were_off = dict(start), []
@@ -115,6 +123,7 @@ def carry_out(printed, cells, start, locked, gaps, band):
             assert found[1] not in start and found[1] not in live, line
         cell, channel = found[1], int(found.groups()[-1])
         assert cell not in locked and 1 <= channel <= band and is_clear(cell, channel, live, gaps), line
+        assert not (bars and bars.has(cell, channel)), line
         live[cell] = channel
         marks[cell].append(is_marked)
         times_tuned[cell] += 1
@@ -123,17 +132,18 @@ def carry_out(printed, cells, start, locked, gaps, band):
         assert all(earlier) and not last, f"all but the last step of {cell} should be temporary"
     assert sorted(live) == sorted(cells)
     assert all(is_clear(cell, live[cell], live, gaps) for cell in cells)
+    assert not (bars and any(bars.has(*each) for each in live.items()))
     named = "Switched off temporarily: " + ", ".join(were_off)
     assert summary.splitlines()[0] == (named if were_off else "No radio has to be switched off.")
     retuned = sum(live[cell] != channel for cell, channel in start.items())
     twice = sum(times > 1 for times in times_tuned.values())
-    ours, theirs = read_columns(totals)
-    assert ours == Column(retuned, twice, len(were_off), locked=0, stranded=0), totals
-    check_old_column(theirs, cells, start, locked, gaps, band)
+    ours, theirs = read_columns(totals, bars)
+    assert ours == Column(retuned, twice, len(were_off), 0, 0, barred=0 if bars else None), totals
+    check_old_column(theirs, cells, start, locked, gaps, band, bars)
     return ours, theirs
 
 
-def retune(cells, start, locked, spots, band, samples=1):
+def retune(cells, start, locked, spots, band, samples=1, bars=None):
     """Each reading is the strongest of its `samples`."""
     with open("cells.csv", "w") as file:
         print("cell,channel,locked", file=file)
@@ -147,11 +157,16 @@ def retune(cells, start, locked, spots, band, samples=1):
                     print(spot, cell, dbm - sample % 15, sep=",", file=file)
 
     command = [os.environ["PROGRAM"], "cells.csv", "survey.csv", "--channels", str(band)]
+    if bars:
+        with open("bars.csv", "w") as file:
+            print("cell,barred", file=file)
+            for cell, span in bars.by_cell.items():
+                print(f"{cell},{span[0]}-{span[-1]}", file=file)
+        command += ["--bar", f"{bars.for_all[0]}-{bars.for_all[-1]}", "--cell-bars", "bars.csv"]
     return subprocess.run(command, check=True, stdout=subprocess.PIPE, text=True, timeout=60).stdout
 
 
-def try_factory(side, band, seed):
-    rng = random.Random(seed)
+def draw_factory(rng, side, band):
     spots = survey_floor(rng, side)
     gaps = required_gaps(spots)
     cells = sorted({cell for heard in spots for cell in heard})
@@ -163,12 +178,31 @@ def try_factory(side, band, seed):
         if clear:
             start[cell] = rng.choice(clear[:2])
     locked = {cell for cell in start if rng.random() < 0.05}
+    return cells, start, locked, spots, gaps
 
+
+def try_factory(side, band, seed):
+    cells, start, locked, spots, gaps = draw_factory(random.Random(seed), side, band)
     printed = retune(cells, start, locked, spots, band)
     ours, _ = carry_out(printed, cells, start, locked, gaps, band)
     new = len(cells) - len(start)
     print(f"{len(cells)} cells, {new} new, {band} channels: {ours}")
     return ours.retuned / new
+
+
+def try_clearing(side, band, seed):
+    """Clears a channel, in a factory where one radio in ten can't reach the top of the band."""
+    rng = random.Random(seed)
+    cells, start, locked, spots, gaps = draw_factory(rng, side, band)
+    bars = Bars(range(5, 6), {cell: range(band - 1, 10**9) for cell in cells if rng.random() < 0.1})
+    forced = {cell for cell in start if bars.has(cell, start[cell])}
+    locked -= forced
+
+    printed = retune(cells, start, locked, spots, band, bars=bars)
+    ours, theirs = carry_out(printed, cells, start, locked, gaps, band, bars)
+    print(f"{len(cells)} cells, {len(forced)} on a barred channel: {ours}")
+    assert int(re.search(r"fewer than (\d+)", printed)[1]) >= len(forced)
+    return ours.retuned / (len(forced) + len(cells) - len(start))
 
 
 def try_trades(cramped, roomy):
@@ -233,10 +267,12 @@ def try_probe(samples):
     carry_out(printed, cells, start, set(), required_gaps(spots), 10)
 
 
-try_trades(cramped=3, roomy=2)
-try_copies(25_000)
-try_hall(200)
-try_probe(samples=24 * 60 * 60)
-assert try_factory(side=7, band=8, seed=1) <= 2
-assert try_factory(side=30, band=9, seed=2) <= 2
-assert try_factory(side=100, band=11, seed=3) <= 1.25
+if __name__ == "__main__":
+    try_trades(cramped=3, roomy=2)
+    try_copies(25_000)
+    try_hall(200)
+    try_probe(samples=24 * 60 * 60)
+    assert try_factory(side=7, band=8, seed=1) <= 2
+    assert try_factory(side=30, band=9, seed=2) <= 2
+    assert try_factory(side=100, band=11, seed=3) <= 1.25
+    assert try_clearing(side=100, band=12, seed=4) <= 1.25
