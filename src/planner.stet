@@ -6,6 +6,7 @@ import ./jostle
 import ./legacy { Pair }
 import ./order
 import ./outward
+import ./pack
 import ./plans { has_no_plan, is_plan, needs_at_least, retunings }
 import ./safety { Step }
 import ./site { Channel, Site }
@@ -147,9 +148,13 @@ fn search(site: Site, old_plan: [Channel?], effort: Effort) -> (Board, Int) {
   before_jostling = copy board
   var is_full = jostle.fit(edit board, left, effort.overall), trim_effort = effort.local
   if not is_full {
-    board = before_jostling
+    board = copy before_jostling
     stuck = slide.fit(edit board, left, effort.overall)
     is_full = stuck.size < left.size and jostle.fit(edit board, stuck, effort.overall)
+    if not is_full and site.bars.are_given {
+      board = before_jostling
+      is_full = pack.fit(edit board)
+    }
 
     // In a hall, every search for a smaller plan runs to its limit, so they have to share one.
     search_count = trim.group_sizes.size * board.retuned + 1

@@ -505,3 +505,19 @@ test "a hall with just enough room left by its bars gets a plan with no detour" 
 
   expect long_rows > 20
 }
+
+test "such a hall gets a plan even with no effort to search" {
+  var rng = random.new(26)
+  for _ in 0..200 {
+    whole = random_hall(edit rng, rng.between(4, 30), rng.between(0, 4))
+    hall = with_holes(edit rng, whole)
+    steps = plan_alone(hall, Effort { overall: 0, local: 0 }).steps
+    expect Set.of(steps.map(step => step.cell)).size == steps.size
+  }
+}
+
+test "packing a hall leaves a radio where it is if it has one of the places" {
+  pairs: List<(Size, Size, legacy.Gap)> = [(0, 1, 2), (0, 2, 2), (1, 2, 2)]
+  hall = with_bars(site_of(7, [live(1), live(3), live(5)], pairs), [1, 2])
+  expect plan_alone(hall, Effort { overall: 0, local: 0 }).steps == [tune(0, 7)]
+}
