@@ -22,8 +22,16 @@ spec fn are_in_order(spans: [Span]) -> Bool {
 fn ChannelSet.of(listed: [Span]) -> ChannelSet {
   claim every channel: Int { is_among(channel, result.spans) == is_among(channel, listed) }
 
+  sorted = listed.sorted_by(span => span.first)
   var spans = List<Span>()
-  for span in listed.sorted_by(span => span.first) {
+  for at, span in sorted {
+    invariant are_in_order(spans)
+    invariant every kept in spans {
+      every i in at..sorted.size { kept.first <= sorted[i].first }
+    }
+
+    invariant every channel: Int { is_among(channel, spans) == is_among(channel, sorted[..at]) }
+
     if spans.last() is some(last) and span.first - 1 <= last.last {
       spans[spans.size - 1] = Span { first: last.first, last: max(last.last, span.last) }
     } else {

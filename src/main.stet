@@ -35,6 +35,8 @@ Options is cli.Cli {
   effort as "--effort N"
 }
 
+fn Options.has_bars(self) -> Bool { not @bar.is_empty() or not @cell_bars.is_empty() }
+
 table Trouble | exit_code: u8 {
   no_plan     | 1
   bad_input   | 2
@@ -53,8 +55,15 @@ fn read_text(file: cli.File) -> Text {
 
 // Returns the spans that are barred for every cell, and those for each single cell.
 fn read_bars(options: Options, cells: [Cell]) -> (List<Span>, List<List<Span>>) {
-  for_all = inputs.read_spans(options.bar.join(","), options.channels) catch e {
-    fail bad_input("--bar: {e.message}")
+  claim if succeeds and not options.has_bars() { result.0.is_empty() and result.1.is_empty() }
+
+  var for_all = List<Span>()
+  for list in options.bar {
+    spans = inputs.read_spans(list, options.channels) catch e {
+      fail bad_input("--bar: {e.message}")
+    }
+
+    for_all.append(spans)
   }
 
   var by_cell = List<List<Span>>()
@@ -109,8 +118,7 @@ fn load_site(options: Options) -> Site {
   }
 
   (for_all, by_cell) = read_bars(options, cells)
-  are_given = not options.bar.is_empty() or not options.cell_bars.is_empty()
-  barred = if are_given { Bars.of(for_all, by_cell) } else { Bars.not_given() }
+  barred = if options.has_bars() { Bars.of(for_all, by_cell) } else { Bars.not_given() }
 
   all_readings = inputs.read_survey(read_text(options.survey), cells) catch inputs.Mistake(e) {
     fail bad_input("{options.survey.text()}: {e.message}")

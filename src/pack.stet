@@ -14,20 +14,35 @@ pub fn fit(edit board: Board) -> Bool {
 }
 
 fn repack_around(edit board: Board, center: Size) -> Bool {
-  rivals = board.site.rivals[center].map(rival => rival.cell)
-
-  // Radios that keep their order in the band don't end up waiting in a ring.
-  group = (rivals + [center])
-    .filter(cell => not board.site.cells[cell].is_locked)
-    .sorted_by(cell => (board.is_new(cell), board.home(cell) else 0))
+  group = movable_around(board, center)
   for cell in group { board.set(cell, none) }
   if not pack(edit board, group) { return false }
 
   // That showed which channels to use. A radio that's on one of them already can stay.
   used = Set.of(group.map(cell => board.channels[cell]))
-  for cell in group { board.set(cell, none) }
+  for at, cell in group {
+    invariant every i in 0..at {
+      group[i] < board.channels.size and board.channels[group[i]] is none
+    }
+
+    board.set(cell, none)
+  }
+
   _ = board.send_home(group.filter(cell => used.has(board.home(cell))))
   pack(edit board, group.filter(cell => board.channels[cell] is none))
+}
+
+// The cell and its unlocked rivals, in the order of their homes. Radios that keep their order in
+// the band don't end up waiting in a ring.
+fn movable_around(board: Board, center: Size) -> List<Size> {
+  claim result.all_distinct(cell => cell)
+
+  var cells = Set.of([center])
+  for rival in board.site.rivals[center] {
+    if not board.site.cells[rival.cell].is_locked { cells.add(rival.cell) }
+  }
+
+  cells.keys().sorted_by(cell => (board.is_new(cell), board.home(cell) else 0))
 }
 
 // Gives each cell in turn the lowest channel that's allowed and clear.

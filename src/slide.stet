@@ -88,7 +88,10 @@ fn untangle_group(edit board: Board, movers: [Size], edit trial: List<Channel?>)
       and board.site.is_clear(cell, channel, trial)
   })
 
-  for cell in movers {
+  for at, cell in movers {
+    invariant identical(board.site, old board.site) and board.retuned <= old board.retuned
+    invariant every i in at..movers.size { board.is_away(movers[i]) }
+
     if is_plan { board.set(cell, trial[cell]) } else { trial[cell] = board.channels[cell] }
   }
 }
