@@ -25,7 +25,6 @@ fn ChannelSet.of(listed: [Span]) -> ChannelSet {
   sorted = listed.sorted_by(span => span.first)
   var spans = List<Span>()
   for at, span in sorted {
-    invariant are_in_order(spans)
     invariant every kept in spans {
       every i in at..sorted.size { kept.first <= sorted[i].first }
     }

@@ -1,6 +1,6 @@
 // A plan in the making. Some cells may be lifted off it, and those that are on it never clash.
 // A radio's home is the channel that it had before the work.
-import ./legacy { Gap, widest_gap }
+import ./legacy { widest_gap }
 import ./low_plans { is_in_the_way, is_low_or_home }
 import ./plans { is_plan, retunings }
 import ./site { Channel, Rival, Site }

@@ -38,6 +38,7 @@ fn tightest_packing(site: Site, gap: Gap, enough: Size) -> List<Channel>? {
 
   var places = List<Channel>(), passed = 0
   while passed < site.channel_count {
+    // Every channel that's been passed is barred, or too near a place to be another one.
     invariant passed >= 0 and are_covered(site, passed, places, gap)
 
     if places.size >= enough { return none }

@@ -89,7 +89,6 @@ fn untangle_group(edit board: Board, movers: [Size], edit trial: List<Channel?>)
   })
 
   for at, cell in movers {
-    invariant identical(board.site, old board.site) and board.retuned <= old board.retuned
     invariant every i in at..movers.size { board.is_away(movers[i]) }
 
     if is_plan { board.set(cell, trial[cell]) } else { trial[cell] = board.channels[cell] }

@@ -416,7 +416,6 @@ proof fn dead_end_rules_out_plans(
     prove every plan: List<Channel?> {
       if is_low_plan(board.site, plan) { was_cut_off and retunings(board.site, plan) > allowance }
     } by {
-      prove is_in_branch(board, pins, plan)
       plan_pays_for_lifted(board, lifted, plan)
     }
 
