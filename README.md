@@ -22,14 +22,21 @@ main.foreign, which has to stay with it.
     Cells left without a channel             0           0
 
 ## Input
-Both files are CSV with a header row. Other columns are ignored.
+The files are CSV with a header row. Other columns are ignored.
 
 | | |
 |-|-|
 | Cells | `cell,channel,locked`. A new cell's channel is blank. `locked` is `yes`, `no` or blank. The old module hands out channels in this order. |
 | Survey | `spot,cell,dbm`: how strongly a cell was heard at a spot. `dbm` has to be below 0. Every cell, new or live, needs a reading of -80 or more somewhere. |
 | `--channels N` | The band is the channels from 1 to N. |
+| `--bar LIST` | Bars these channels for every cell. |
+| `--cell-bars FILE` | `cell,barred`: bars the channels in a LIST for that cell. A cell may have no row, or several. The cells file will do if it has that column. |
 | `--effort N` | Search up to N times as long, for a smaller plan or after giving up. |
+
+A LIST is channels and inclusive ranges, separated by commas or spaces, such as `3,7-9` or `3 7-9`.
+In a file, one with commas needs quotes. A blank list bars nothing, and nor do numbers above the
+band. Both options may be repeated, and all bars add up. A bar needs no gap, so the next channel can
+be used.
 
 Two cells interfere if both are heard at one spot. They have to be 3 channels apart if the weaker is
 at -60 dBm or more, 2 from -70, and 1 from -80. These figures are in legacy/chanplan.c, and again
@@ -45,7 +52,12 @@ unless it only differs in case, spacing or encoding. Either mistake can hide int
 ## Output
 Do the steps one at a time. Where radios wait for each other in a ring, one of them moves to a spare
 channel for a while, or is switched off if none of them has one. A channel is spare if it's clear,
-and waiting there would make no new ring.
+isn't barred for that radio, and waiting there would make no new ring.
+
+A live radio on a channel that's barred for it is retuned, even with no new cells. There's no plan if
+it's locked, or if a cell has every channel barred. With either option for bars, the table ends with
+"Cells left on a barred channel". The old module knows nothing of bars, so its other figures are as
+they'd be without them, and it may retune fewer radios by breaking one.
 
 Among plans that retune equally few radios, it chooses one that switches the fewest off, and then one
 that retunes the fewest twice. That search stops after a second or two, times `--effort`. If it's cut
@@ -53,12 +65,15 @@ short, the gentlest plan that it found is printed, and nothing says that a gentl
 
 With a few new cells, the search usually shows that no plan retunes fewer radios. With many, it fits
 them one by one, and says that a smaller plan may exist. A made-up factory of 100,000 cells, 643 of
-them new, took 4 seconds and needed 655 retunings. A band with almost no room takes longer.
+them new, took 4 seconds and needed 655 retunings. Clearing a channel that 9,700 of its radios were
+on took 7 seconds. A band with almost no room takes longer.
 
 If n cells are heard at one spot strongly enough to need a gap of g, and the band has fewer than
-(n - 1) × g + 1 channels, it says that there's no plan, at any size and effort. In an open
-hall with just enough room, it slides the radios along the band to make a place. Harder sites may
-still make it give up, such as a crowded floor with mixed gaps, or a hall where only the locks leave
+(n - 1) × g + 1 channels, it says that there's no plan, at any size and effort. So it does if the
+channels that `--bar` leaves can't hold them that far apart. In an open hall with just enough room,
+it slides the radios along the band to make a place. If bars defeat that, it packs the hall again
+from the bottom, which may retune more radios than it has to. Harder sites may still make it give
+up, such as a crowded floor with mixed gaps, or a hall where only the locks or `--cell-bars` leave
 no plan.
 
 | Exit code | |
@@ -71,19 +86,21 @@ no plan.
 | 5 | The old module's interference map disagrees with the survey. The pair is named. |
 
 ## What's proved
-The proofs start from the cells and readings as they were read, and from the signal figures above.
-They end at the printed text above the comparison table. They don't rule out a run that crashes,
-gives up or takes too long.
+The proofs start from the cells, readings and bars as they were read, and from the signal figures
+above. They end at the printed text above the comparison table. They don't rule out a run that
+crashes, gives up or takes too long.
 
 ### Proved of the search and the report
-- When it says that no plan retunes fewer radios, or that none retunes fewer than some number, that's
-  true of every plan, on a site of any size. It only reaches the verdict that there's no plan when
-  there's none. src/plans.stet says what a plan is, and src/proofs/outward.stet and src/crowds.stet
-  have the arguments.
+- When it says that no plan retunes fewer radios, or that none retunes fewer than some number,
+  that's true of every plan that keeps the bars, on a site of any size. It only reaches the verdict
+  that there's no plan when there's none. src/plans.stet says what a plan is, and
+  src/proofs/outward.stet and src/crowds.stet have the arguments.
 - The search for fewer outages and second retunings never ends on a plan that retunes more radios.
 - No site is planned unless every level that was read is below 0, and every cell has one of -80 or
   more.
-- It never gives up when the old module's plan is usable.
+- It never gives up when the old module's plan is usable, which includes keeping the bars.
+- The channels that count as barred are just those in the ranges that were read, however they
+  overlap.
 - The printed steps are the ones that were checked, in order, with the right names and channels. A
   step is marked "(temporarily)" exactly when a later one touches the same radio.
 - The line below them names every radio that a step switches off, and no other.
@@ -103,6 +120,7 @@ proved that no steps are printed unless they did:
     apart.
   - A locked radio is on its own channel throughout.
   - No step makes two live radios clash, or puts a radio outside the band.
+  - No step puts a radio on a channel that's barred for it, and none is on one at the end.
 - The steps retune no more radios than a usable plan from the old module, or than the plan that was
   found before any outage was saved. More would be a crash.
 
@@ -111,18 +129,22 @@ The C module runs in a sandbox. A plan of its own that clashes or leaves the ban
 ### Only tested
 - That the search finds a plan that passes, and that it's small when it isn't called the smallest.
   Thousands of small sites are compared with brute force, and 150 crowded floors of 10 to 16 channels
-  with a second solver.
+  with a second solver, both with and without bars.
 - That a radio only waits on a spare channel or is switched off when the chosen plan has no direct
-  order, and isn't switched off when one wait on a clear channel would let all the rest move.
+  order, and isn't switched off when one wait on a clear, allowed channel would let all the rest
+  move.
 - That no plan of the same size has fewer outages, or as many and fewer second retunings, unless the
   search was cut short. Thousands of small sites are compared with brute force, and 400 crowded
-  floors with the second solver. At any effort, a usable old plan of that size isn't gentler.
+  floors with the second solver, or 150 with bars. At any effort, a usable old plan of that size
+  isn't gentler, if it too only waits on allowed channels.
 - That an overcrowded spot is always noticed, and that an open hall with room gets a plan with no
-  outage. 200 halls are compared with a count, and with one new cell the plan has to be the smallest.
-- Reading the files and options, including which rows belong to one spot, and that a survey within
-  the limits is accepted.
+  outage. 200 halls are compared with a count, and so are 160 with just enough room left by `--bar`.
+  If only one cell is new or on a barred channel, the plan has to be the smallest.
+- That a locked radio on a barred channel, or a cell with every channel barred, is reported first.
+- Reading the files and options, including the lists of bars and which rows belong to one spot, and
+  that a survey within the limits is accepted.
 - The exit codes, and the wording of a refusal, with the cells that it names.
 - The comparison table, and that the old module hands out channels in list order. test/factory.py
   carries out the printed text on up to 10,000 cells, with its own map and its own list-order plan.
   For the old module's radios that are retuned twice or switched off, it has exact figures on one
-  factory, and only bounds on the others.
+  factory, and only bounds on the others. slow/large_factory.py clears a channel among 100,000 cells.
