@@ -1,5 +1,4 @@
 // Reads the list of cells, the survey and the bars. The files are all CSV with a header row.
-import arrays
 import csv
 import unicode
 import ./bars { Span }
@@ -23,7 +22,7 @@ fn each_row<n>(text: Str, columns: [Str; n], handle: fn(Int, [Str; n]) fails Mis
       []
     }
 
-    at = arrays.map(columns, column => {
+    at = columns.map(column => {
       if names.count(name => name == column) > 1 {
         fail Mistake { message: "there's more than one column named {column}" }
       }
@@ -38,7 +37,9 @@ fn each_row<n>(text: Str, columns: [Str; n], handle: fn(Int, [Str; n]) fails Mis
         fail csv.ParseError { line: reader.line, kind: :wrong_cell_count }
       }
 
-      handle(reader.line, arrays.map(at, index => row[index].trim()))
+      var values: [Str; n] = [""; n]
+      for index in 0..n { values[index] = row[at[index]].trim() }
+      handle(reader.line, values)
     }
   } catch csv.ParseError(e) {
     fail mistake(e.line, e.kind.message().text())
