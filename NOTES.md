@@ -1,20 +1,27 @@
 # Notes
 
 ## Open questions
-None.
+- Should the way back ever bring back a clash, or return a radio to a barred channel? The ticket for
+  `--back-out` undoes every step. But where the plan mended a clash or cleared a barred channel, that
+  would break rule 3 or 10. The rules are kept: such radios stay where the plan put them, and the
+  last line names them. So a plan that only clears a channel may have little or nothing to undo.
 
 ## Rules that must always hold
 1. When the work is done, every cell is on a channel of the band, and every interfering pair is the
-   required number of channels apart.
+   required number of channels apart. So it is after backing out, except that new cells are off.
 2. A locked radio is never retuned or switched off, even for a moment.
-3. No step creates a clash between live radios.
-4. Every radio that's switched off is named, and comes back on.
+3. No step creates a clash between live radios, in the plan or on the way back.
+4. Every radio that's switched off is named, and comes back on. Only new cells stay off, after
+   backing out.
 5. Few radios are retuned, and never more than in a usable plan from the old module.
 6. I'm only told that a plan is the smallest, or that there is none, when that's true with my bars.
 7. Nothing is planned on an interference map that disagrees with the survey.
 8. Saving an outage or a second retuning never makes a plan retune more radios.
 9. Nothing is planned for a cell that the survey never really heard.
-10. No step ever puts a radio on a channel that's barred for it, and none is on one at the end.
+10. No step ever puts a radio on a channel that's barred for it, and none is on one at the end. That
+    goes for the way back too.
+11. The way back only touches radios that the plan touched.
+12. I'm only told that everything is then as it was when that's true.
 
 ## Other rules
 - The same input and effort always give the same plan, since effort is counted and not timed.
@@ -41,3 +48,8 @@ None.
 - In a list of bars, a number is digits alone, of any length. Spare commas and spaces are ignored.
 - Bars count as given whenever either option is, even if they bar nothing. That adds the table's last
   row, and the advice about fewer bars.
+- On the way back, a radio returns to its old channel or isn't touched at all. If two radios clashed
+  before the work and either could return, the one that the plan began to move later does. No more
+  could return as well, though another choice might have let more return.
+- If a radio that stays is in the way of a wait on a spare channel, the way back switches the waiting
+  radio off instead. It doesn't look for another spare channel.
