@@ -99,6 +99,48 @@ fn is_well_placed(site: Site, cell: Size, live: [Channel?]) -> Bool {
     and site.is_clear(cell, channel, live)
 }
 
+// `back` follows the whole plan. It leaves the new cells off, and every other radio on the air.
+pub spec fn is_way_back(site: Site, steps: [Step], back: [Step]) -> Bool {
+  both = steps + back
+  only_touches_radios_of(steps, back)
+    and uses_no_barred_channel(site, back)
+    and every at in steps.size..both.size { is_clean(site, both, at) }
+    and every index, cell in site.cells {
+      (channel_after(site, both, index) is none) == (cell.channel is none)
+    }
+}
+
+spec fn only_touches_radios_of(steps: [Step], back: [Step]) -> Bool {
+  every undoing in back {
+    any step in steps { step.cell == undoing.cell }
+  }
+}
+
+pub fn is_safe_way_back(site: Site, steps: [Step], back: [Step]) -> Bool {
+  claim result == is_way_back(site, steps, back)
+
+  touched = Set.of(steps.map(step => step.cell))
+  if not back.all(step => touched.has(step.cell)) { return false }
+
+  both = steps + back
+  var live = site.channels()
+  for at, step in both {
+    invariant live.size == site.cells.size
+    invariant every cell in 0..live.size { live[cell] == channel_after(site, both[..at], cell) }
+    invariant every done in steps.size..at { is_clean(site, both, done) }
+
+    live[step.cell] = step.channel
+    if at < steps.size or step.channel is none { continue }
+    if not is_well_placed(site, step.cell, live) { return false }
+  }
+
+  for index, cell in site.cells {
+    if (live[index] is none) != (cell.channel is none) { return false }
+  }
+
+  true
+}
+
 // So what's proved of every plan is true of wherever safe steps could lead.
 pub proof fn safe_steps_end_in_a_plan(site: Site, steps: [Step]) {
   require keeps_the_rules(site, steps)

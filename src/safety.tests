@@ -47,3 +47,28 @@ test "a radio that's on a barred channel may wait its turn, but has to leave" {
   expect is_safe(site, [tune(1, 3), tune(0, 2)])
   expect not is_safe(site, [tune(1, 3)])
 }
+
+test "a way back has to switch the new cell off before it takes the room back" {
+  steps = [tune(0, 1), tune(1, 3)]
+  expect is_safe_way_back(sample(), steps, [off(1), tune(0, 2)])
+  expect not is_safe_way_back(sample(), steps, [tune(0, 2), off(1)])
+}
+
+test "a way back leaves just the new cells off, and stays in the band" {
+  steps = [tune(0, 1), tune(1, 3)]
+  expect not is_safe_way_back(sample(), steps, [])
+  expect not is_safe_way_back(sample(), steps, [off(1), off(0)])
+  expect not is_safe_way_back(sample(), steps, [off(1), tune(0, 5), tune(0, 2)])
+}
+
+test "a way back can't touch a radio that the plan didn't, even if it's put back" {
+  back = [off(1), tune(0, 2), off(3), tune(3, 1)]
+  expect not is_safe_way_back(sample(), [tune(0, 1), tune(1, 3)], back)
+}
+
+test "a way back can't bring back a clash, or return to a barred channel" {
+  site =
+    each(site_of(2, [live(1), live(1)], [(0, 1, 1)]), with_bars(site_of(2, [live(1)], []), [1]))
+  expect not is_safe_way_back(site, [tune(0, 2)], [tune(0, 1)])
+  expect is_safe_way_back(site, [tune(0, 2)], [])
+}
