@@ -3,7 +3,7 @@ import unicode
 import ./disruption { Disruption }
 import ./order
 import ./planner { NoPlan, Plan }
-import ./plans { has_no_plan, needs_at_least, retunings }
+import ./plans { has_no_plan, home_of, needs_at_least, retunings }
 import ./safety { Step, channel_after, plan_after }
 import ./site { Cell, Channel, Site }
 import ./survey { WrongMap }
@@ -15,6 +15,10 @@ spec fn name_of(site: Site, cell: Int) -> [u8] {
 // What the reader has to do to this step's radio, given where the earlier steps left it.
 spec fn action_at(site: Site, earlier: [Step], step: Step) -> [u8] {
   cell = site.cells.get(step.cell) else return []
+  if step.channel is none and cell.channel is none {
+    return "Switch off new cell {cell.name}".bytes
+  }
+
   to = step.channel else return "Switch off {cell.name}".bytes
   if channel_after(site, earlier, step.cell) is some(from) {
     return "Retune {cell.name} from channel {from} to {to}".bytes
@@ -31,16 +35,17 @@ spec fn is_temporary(steps: [Step], at: Int) -> Bool {
   steps.get(at) is some(step) and any later in at + 1..steps.size { steps[later].cell == step.cell }
 }
 
-spec fn line_at(site: Site, steps: [Step], at: Int) -> [u8] {
+spec fn line_at(site: Site, steps: [Step], first: Int, at: Int) -> [u8] {
   step = steps.get(at) else return []
-  "{at + 1}. ".bytes
+  "{at - first + 1}. ".bytes
     + action_at(site, steps[..at], step)
     + if is_temporary(steps, at) { " (temporarily)\n".bytes } else { "\n".bytes }
 }
 
-spec fn listing(site: Site, steps: [Step]) -> [u8] {
-  if steps.is_empty() { return "Nothing has to change.\n".bytes }
-  range_list(0, steps.size).flat_map(at => line_at(site, steps, at))
+// The steps before `first` have been carried out already.
+spec fn listing(site: Site, steps: [Step], first: Int) -> [u8] {
+  if first == steps.size { return "Nothing has to change.\n".bytes }
+  range_list(first, steps.size).flat_map(at => line_at(site, steps, first, at))
 }
 
 // It names the radio of each step that switches one off, and no other.
@@ -65,7 +70,7 @@ pub spec fn is_report_of(site: Site, plan: Plan, text: [u8]) -> Bool {
   any verdict: Text {
     is_true_verdict(site, plan, verdict.bytes)
       and (
-        listing(site, plan.steps)
+        listing(site, plan.steps, 0)
           + "\n".bytes
           + outage_line(site, plan.steps)
           + "\n{verdict}\n\n".bytes
@@ -83,7 +88,7 @@ pub fn plan_text(site: Site, plan: Plan, old_plan: [Channel?]) -> Text {
   theirs = disruption.measure(site, order.old_module_order(site, old_plan))
   size = size_verdict(ours.retuned, plan.fewest_possible)
   prove is_true_verdict(site, plan, size.bytes)
-  "{steps_text(site, plan.steps)}\n{outages}\n{size}\n\n{comparison(ours, theirs, site.bars.are_given)}"
+  "{steps_text(site, plan.steps, 0)}\n{outages}\n{size}\n\n{comparison(ours, theirs, site.bars.are_given)}"
 }
 
 fn size_verdict(retuned: Size, fewest_possible: Int) -> Text {
@@ -116,10 +121,12 @@ fn outages_text(site: Site, steps: [Step]) -> Text {
   "Switched off temporarily: {names.join(", ")}"
 }
 
-fn steps_text(site: Site, steps: [Step]) -> Text {
-  claim result.bytes == listing(site, steps)
+// Lists the steps from `first` on.
+fn steps_text(site: Site, steps: [Step], first: Size) -> Text {
+  require first <= steps.size
+  claim result.bytes == listing(site, steps, first)
 
-  if steps.is_empty() { return "Nothing has to change.\n" }
+  if first == steps.size { return "Nothing has to change.\n" }
 
   var last_steps = Map<Size, Int>()
   for index, step in steps {
@@ -132,30 +139,110 @@ fn steps_text(site: Site, steps: [Step]) -> Text {
     last_steps[step.cell] = index
   }
 
-  var text = "", live = site.channels()
-  for index, step in steps {
-    invariant text.bytes == range_list(0, index).flat_map(at => line_at(site, steps, at))
+  var text = "", live = channels_after(site, steps[..first])
+  for index in first..steps.size {
+    invariant text.bytes == range_list(first, index).flat_map(at => line_at(site, steps, first, at))
     invariant live.size == site.cells.size
     invariant every cell in 0..live.size { live[cell] == channel_after(site, steps[..index], cell) }
 
+    step = steps[index]
     action = instruction(site.cells[step.cell], live[step.cell], step.channel)
     remark = if last_steps.get(step.cell) == index { "" } else { " (temporarily)" }
     prove action.bytes == action_at(site, steps[..index], step)
     prove is_temporary(steps, index) == (last_steps.get(step.cell) != index)
-    text.add("{index + 1}. {action}{remark}\n")
+    text.add("{index - first + 1}. {action}{remark}\n")
     live[step.cell] = step.channel
   }
 
   text
 }
 
+fn channels_after(site: Site, steps: [Step]) -> List<Channel?> {
+  claim result.size == site.cells.size
+  claim every cell in 0..result.size { result[cell] == channel_after(site, steps, cell) }
+
+  var live = site.channels()
+  for at, step in steps {
+    invariant live.size == site.cells.size
+    invariant every cell in 0..live.size { live[cell] == channel_after(site, steps[..at], cell) }
+
+    live[step.cell] = step.channel
+  }
+
+  live
+}
+
 fn instruction(cell: Cell, before: Channel?, after: Channel?) -> Text {
   match (before, after) {
+    (_, none) if cell.channel is none => "Switch off new cell {cell.name}"
     (_, none) => "Switch off {cell.name}"
     (some(from), some(to)) => "Retune {cell.name} from channel {from} to {to}"
     (none, some(to)) if cell.channel is none => "Switch on new cell {cell.name} on channel {to}"
     (none, some(to)) => "Switch {cell.name} back on, on channel {to}"
   }
+}
+
+spec fn way_back_outage_line(site: Site, back: [Step]) -> [u8] {
+  outages = back.filter(step => step.channel is none and home_of(site, step.cell) is not none)
+  if outages.is_empty() { [] } else { outage_line(site, outages) + "\n".bytes }
+}
+
+spec fn is_as_it_was(site: Site, steps: [Step]) -> Bool {
+  every index, cell in site.cells { channel_after(site, steps, index) == cell.channel }
+}
+
+spec fn difference_at(site: Site, steps: [Step], index: Int) -> [u8] {
+  cell = site.cells.get(index) else return []
+  home = cell.channel else return []
+  now = channel_after(site, steps, index) else return []
+  "{cell.name} stays on channel {now} instead of {home}".bytes
+}
+
+spec fn closing_line(site: Site, steps: [Step]) -> [u8] {
+  if is_as_it_was(site, steps) { return "Everything is then as it was.\n".bytes }
+  differences = range_list(0, site.cells.size)
+    .filter(cell => channel_after(site, steps, cell) != home_of(site, cell))
+    .map(cell => difference_at(site, steps, cell))
+  "Not as it was, to avoid a clash or a barred channel: ".bytes
+    + differences.join(", ")
+    + ".\n".bytes
+}
+
+// All of the text below the comparison.
+pub spec fn way_back_report(site: Site, steps: [Step], back: [Step]) -> [u8] {
+  "\nTo back out:\n".bytes
+    + listing(site, steps + back, steps.size)
+    + "\n".bytes
+    + way_back_outage_line(site, back)
+    + closing_line(site, steps + back)
+}
+
+pub fn way_back_text(site: Site, steps: [Step], back: [Step]) -> Text {
+  proved require safety.is_way_back(site, steps, back)
+  claim result.bytes == way_back_report(site, steps, back)
+
+  both = steps + back
+  outages = back.filter(step => step.channel is none and site.cells[step.cell].channel is not none)
+  named = if outages.is_empty() { "" } else { "{outages_text(site, outages)}\n" }
+  "\nTo back out:\n{steps_text(site, both, steps.size)}\n{named}{closing_text(site, both)}"
+}
+
+// It goes by where the steps really lead, and not by what they were meant to do.
+fn closing_text(site: Site, steps: [Step]) -> Text {
+  claim result.bytes == closing_line(site, steps)
+
+  live = channels_after(site, steps)
+  changed = site.cells_where(cell => live[cell] != site.cells[cell].channel)
+  if changed.is_empty() { return "Everything is then as it was.\n" }
+
+  differences = changed.map(cell => difference(site.cells[cell], live[cell]))
+  "Not as it was, to avoid a clash or a barred channel: {differences.join(", ")}.\n"
+}
+
+fn difference(cell: Cell, channel: Channel?) -> Text {
+  (some(home), some(now)) =
+    (cell.channel, channel) else panic("a way back leaves just the new cells off")
+  "{cell.name} stays on channel {now} instead of {home}"
 }
 
 pub fn no_plan_text(site: Site, reason: NoPlan) -> Text {
