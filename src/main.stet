@@ -1,4 +1,4 @@
-// retune CELLS SURVEY --channels N [--bar LIST]... [--cell-bars FILE]... [--effort N]
+// retune CELLS SURVEY --channels N [--bar LIST]... [--cell-bars FILE]... [--effort N] [--back-out]
 //
 // Prints the steps that fit a factory's new radio cells into its channel plan.
 import cli
@@ -13,6 +13,7 @@ import ./report
 import ./safety
 import ./site { Cell, Channel, Site }
 import ./survey
+import ./way_back
 
 type Factor = Int where 1 <= it <= 1_000_000
 
@@ -24,6 +25,7 @@ data Options {
   bar: List<Text>,            // channels that no cell may use, such as 3,7-9
   cell_bars: List<cli.File>,  // CSV with the columns cell and barred (a LIST)
   effort: Factor = 1,         // search up to N times as long
+  back_out: Bool,             // also print the steps that undo the plan
 }
 
 Options is cli.Cli {
@@ -32,7 +34,8 @@ Options is cli.Cli {
   channels as "--channels N",
   bar as "--bar LIST",
   cell_bars as "--cell-bars FILE",
-  effort as "--effort N"
+  effort as "--effort N",
+  back_out as "--back-out"
 }
 
 fn Options.has_bars(self) -> Bool { not @bar.is_empty() or not @cell_bars.is_empty() }
@@ -146,6 +149,17 @@ fn run(options: Options) {
     }
   }
 
+  // If it's asked for, the text ends with the true report of a way back that keeps the rules too.
+  claim before print(printed) {
+    last load_site(_) returned loaded
+      and last planner.plan(_, _, _) returned found
+      and if options.back_out {
+        last way_back.undo(_, _) returned back
+          and safety.is_way_back(loaded, found.steps, back)
+          and printed.bytes.ends_with(report.way_back_report(loaded, found.steps, back))
+      }
+  }
+
   claim never uses Stdout except [print]
   claim if succeeds { print returned _ }
   claim if fails failure and failure.trouble is :no_plan {
@@ -177,7 +191,12 @@ fn run(options: Options) {
     fail Failure { trouble, message: report.no_plan_text(site, reason) }
   }
 
-  print(report.plan_text(site, plan, old_plan))
+  var text = report.plan_text(site, plan, old_plan)
+  if options.back_out {
+    text.add(report.way_back_text(site, plan.steps, way_back.undo(site, plan.steps)))
+  }
+
+  print(text)
 }
 
 fn print(text: Str) {

@@ -538,3 +538,288 @@ test "a hall has no plan if the channels that are left can't hold its cells" wit
     "there's no plan: making room for new needs more channels, fewer locks or fewer bars",
   )
 }
+
+// Each link is a spot of its own, where the first cell is heard at -55 and the second at this
+// level.
+fn back_out(cells: Str, links: [(Str, Str, Int)], options: Str) -> CommandResult {
+  rows = links.map(((a, b, dbm)) => "{a}-{b},{a},-55\n{a}-{b},{b},{dbm}\n").join("")
+  retune(cells, "{options} --back-out", "spot,cell,dbm\n{rows}")
+}
+
+test "the way back follows the table" with scenarios {
+  cells = "gate,1,yes\nwelding,2,\nassembly,,\ncrane,3,yes"
+  links = [
+    ("gate", "welding", -75),
+    ("gate", "assembly", -75),
+    ("crane", "assembly", -75),
+    ("welding", "assembly", -75),
+  ]
+  expect back_out(cells, links, "--channels 3") == CommandResult {
+    stdout: """
+      1. Retune welding from channel 2 to 3
+      2. Switch on new cell assembly on channel 2
+
+      No radio has to be switched off.
+      No plan retunes fewer radios.
+
+                                       This plan  Old module
+      Radios retuned                           1           1
+      Radios retuned twice                     0           0
+      Radios switched off temporarily          0           0
+      Locked radios disturbed                  0           1
+      Cells left without a channel             0           0
+
+      To back out:
+      1. Switch off new cell assembly
+      2. Retune welding from channel 3 to 2
+
+      Everything is then as it was.
+
+      """,
+  }
+}
+
+test "the way back undoes the last step first" with scenarios {
+  cells = "a,1,\nb,2,\nc,2,\nd,1,\nn,,"
+  links = [
+    ("a", "b", -75),
+    ("a", "c", -75),
+    ("a", "n", -75),
+    ("b", "d", -75),
+    ("b", "n", -65),
+    ("c", "n", -65),
+  ]
+  expect back_out(cells, links, "--channels 3") == CommandResult {
+    stdout: """
+      1. Retune b from channel 2 to 3
+      2. Retune c from channel 2 to 3
+      3. Retune a from channel 1 to 2
+      4. Switch on new cell n on channel 1
+
+      No radio has to be switched off.
+      No plan retunes fewer radios.
+
+                                       This plan  Old module
+      Radios retuned                           3           0
+      Radios retuned twice                     0           0
+      Radios switched off temporarily          0           0
+      Locked radios disturbed                  0           0
+      Cells left without a channel             0           1
+
+      To back out:
+      1. Switch off new cell n
+      2. Retune a from channel 2 to 1
+      3. Retune c from channel 3 to 2
+      4. Retune b from channel 3 to 2
+
+      Everything is then as it was.
+
+      """,
+  }
+}
+
+test "with no steps, there's nothing to back out of" with scenarios {
+  cells = "a,1,\nb,3,yes"
+  links = [("a", "b", -65)]
+  expect back_out(cells, links, "--channels 3") == CommandResult {
+    stdout: """
+      Nothing has to change.
+
+      No radio has to be switched off.
+      No plan retunes fewer radios.
+
+                                       This plan  Old module
+      Radios retuned                           0           0
+      Radios retuned twice                     0           0
+      Radios switched off temporarily          0           0
+      Locked radios disturbed                  0           0
+      Cells left without a channel             0           0
+
+      To back out:
+      Nothing has to change.
+
+      Everything is then as it was.
+
+      """,
+  }
+}
+
+test "a wait on a spare channel is marked on the way back too" with scenarios {
+  cells = "a,1,\nb,1,\nc,2,\nn,,"
+  links = [("a", "c", -75), ("a", "n", -75), ("b", "n", -75), ("c", "n", -65)]
+  expect back_out(cells, links, "--channels 3") == CommandResult {
+    stdout: """
+      1. Retune a from channel 1 to 3 (temporarily)
+      2. Retune c from channel 2 to 1
+      3. Retune a from channel 3 to 2
+      4. Switch on new cell n on channel 3
+
+      No radio has to be switched off.
+      No plan retunes fewer radios.
+
+                                       This plan  Old module
+      Radios retuned                           2           0
+      Radios retuned twice                     1           0
+      Radios switched off temporarily          0           0
+      Locked radios disturbed                  0           0
+      Cells left without a channel             0           1
+
+      To back out:
+      1. Switch off new cell n
+      2. Retune a from channel 2 to 3 (temporarily)
+      3. Retune c from channel 1 to 2
+      4. Retune a from channel 3 to 1
+
+      Everything is then as it was.
+
+      """,
+  }
+}
+
+test "an outage on the way back is named" with scenarios {
+  cells = "crane,3,yes\npress,3,\nlathe,1,\npaint,,"
+  links = [("crane", "paint", -65), ("press", "lathe", -65), ("lathe", "paint", -75)]
+  expect back_out(cells, links, "--channels 3") == CommandResult {
+    stdout: """
+      1. Switch off press (temporarily)
+      2. Retune lathe from channel 1 to 3
+      3. Switch press back on, on channel 1
+      4. Switch on new cell paint on channel 1
+
+      Switched off temporarily: press
+      No plan retunes fewer radios.
+
+                                       This plan  Old module
+      Radios retuned                           2           3
+      Radios retuned twice                     0           0
+      Radios switched off temporarily          1           1
+      Locked radios disturbed                  0           1
+      Cells left without a channel             0           1
+
+      To back out:
+      1. Switch off new cell paint
+      2. Switch off press (temporarily)
+      3. Retune lathe from channel 3 to 1
+      4. Switch press back on, on channel 3
+
+      Switched off temporarily: press
+      Everything is then as it was.
+
+      """,
+  }
+}
+
+test "outages are named in the order of the way back" with scenarios {
+  cells = "crane,3,yes\npress,3,\nlathe,1,\npaint,,\ngate,3,yes\nkiln,3,\nmill,1,\ndock,,"
+  links = [
+    ("crane", "paint", -65),
+    ("press", "lathe", -65),
+    ("lathe", "paint", -75),
+    ("gate", "dock", -65),
+    ("kiln", "mill", -65),
+    ("mill", "dock", -75),
+  ]
+  expect back_out(cells, links, "--channels 3") == CommandResult {
+    stdout: """
+      1. Switch off press (temporarily)
+      2. Retune lathe from channel 1 to 3
+      3. Switch press back on, on channel 1
+      4. Switch off kiln (temporarily)
+      5. Retune mill from channel 1 to 3
+      6. Switch kiln back on, on channel 1
+      7. Switch on new cell paint on channel 1
+      8. Switch on new cell dock on channel 1
+
+      Switched off temporarily: press, kiln
+      No plan retunes fewer radios.
+
+                                       This plan  Old module
+      Radios retuned                           4           6
+      Radios retuned twice                     0           0
+      Radios switched off temporarily          2           2
+      Locked radios disturbed                  0           2
+      Cells left without a channel             0           2
+
+      To back out:
+      1. Switch off new cell dock
+      2. Switch off new cell paint
+      3. Switch off kiln (temporarily)
+      4. Retune mill from channel 3 to 1
+      5. Switch kiln back on, on channel 3
+      6. Switch off press (temporarily)
+      7. Retune lathe from channel 3 to 1
+      8. Switch press back on, on channel 3
+
+      Switched off temporarily: kiln, press
+      Everything is then as it was.
+
+      """,
+  }
+}
+
+test "the way back follows the table's row for bars" with scenarios {
+  cells = "a,1,\nn,,"
+  links = [("a", "n", -75)]
+  expect back_out(cells, links, "--channels 3 --bar 2") == CommandResult {
+    stdout: """
+      1. Switch on new cell n on channel 3
+
+      No radio has to be switched off.
+      No plan retunes fewer radios.
+
+                                       This plan  Old module
+      Radios retuned                           0           0
+      Radios retuned twice                     0           0
+      Radios switched off temporarily          0           0
+      Locked radios disturbed                  0           0
+      Cells left without a channel             0           0
+      Cells left on a barred channel           0           1
+
+      To back out:
+      1. Switch off new cell n
+
+      Everything is then as it was.
+
+      """,
+  }
+}
+
+test "with no plan, there's no way back" with scenarios {
+  cells = "a,1,yes\nb,2,yes\nn,,"
+  links = [("a", "n", -75), ("b", "n", -75)]
+  expect back_out(cells, links, "--channels 2")
+    == refusal(1, "there's no plan: making room for n needs more channels or fewer locks")
+}
+
+test "the way back doesn't bring back a clash that the plan mended" with scenarios {
+  links = [("a", "b", -75), ("a", "n", -75)]
+  result = back_out("a,1,yes\nb,1,\nn,,", links, "--channels 2")
+  expect result.exit_code == 0 and result.stdout.ends_with("""
+
+    To back out:
+    1. Switch off new cell n
+
+    Not as it was, to avoid a clash or a barred channel: b stays on channel 2 instead of 1.
+
+    """)
+}
+
+test "the way back doesn't return to a channel that the plan cleared" with scenarios {
+  plan = retune(paint_cells, "--channels 4 --bar 2", paint_survey).stdout
+  expect retune(paint_cells, "--back-out --channels 4 --bar 2", paint_survey) == CommandResult {
+    stdout: plan + """
+
+      To back out:
+      Nothing has to change.
+
+      Not as it was, to avoid a clash or a barred channel: dock stays on channel 3 instead of 1, paint stays on channel 1 instead of 2.
+
+      """,
+  }
+}
+
+test "--back-out takes no value" with scenarios {
+  result =
+    retune(paint_cells, "--channels 4 {each("--back-out yes", "--back-out=yes")}", paint_survey)
+  expect result.exit_code == 2 and result.stdout == ""
+}
