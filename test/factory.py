@@ -143,7 +143,61 @@ def carry_out(printed, cells, start, locked, gaps, band, bars=None):
     return ours, theirs
 
 
-def retune(cells, start, locked, spots, band, samples=1, bars=None):
+def follow(steps, live, start):
+    """Carries out printed steps on `live`. Yields each one's cell, and its channels before and after."""
+    lines = [] if steps == "Nothing has to change." else steps.splitlines()
+    marks = collections.defaultdict(list)
+    for number, line in enumerate(lines, 1):
+        action = line.removeprefix(f"{number}. ").removesuffix(" (temporarily)")
+        cell = re.match(r"(?:Retune|Switch(?: o(?:n|ff))?(?: new cell)?) (\S+)", action)[1]
+        name = cell if cell in start else f"new cell {cell}"
+        before = live.pop(cell, None)
+        if action != f"Switch off {name}":
+            live[cell] = after = int(action.split()[-1])
+            if before:
+                assert action == f"Retune {cell} from channel {before} to {after}", line
+            elif cell in start:
+                assert action == f"Switch {cell} back on, on channel {after}", line
+            else:
+                assert action == f"Switch on {name} on channel {after}", line
+        marks[cell].append(line.endswith(" (temporarily)"))
+        yield cell, before, live.get(cell)
+    assert all(all(earlier) and not last for *earlier, last in marks.values())
+
+
+def back_out(printed, cells, start, locked, spots, gaps, band, bars=None):
+    """Runs it again with --back-out, and carries that out too. Returns the radios that stay."""
+    both = retune(cells, start, locked, spots, band, bars=bars, options=["--back-out"])
+    assert both.startswith(printed + "\nTo back out:\n")
+    steps, summary = both.removeprefix(printed + "\nTo back out:\n").split("\n\n")
+
+    live, back = dict(start), []
+    plan = list(follow(printed.split("\n\n")[0], live, start))
+    for cell, before, after in follow(steps, live, start):
+        if after:
+            assert is_clear(cell, after, live, gaps) and not (bars and bars.has(cell, after)), cell
+        back.append((cell, before, after))
+    assert sorted(live) == sorted(start)
+
+    staying = {cell: live[cell] for cell in cells if live.get(cell) != start.get(cell)}
+    for cell in staying:
+        assert (bars and bars.has(cell, start[cell])) or not is_clear(cell, start[cell], live, gaps), cell
+    opposites = [(cell, after, before) for cell, before, after in reversed(plan) if cell not in staying]
+    assert [step[0] for step in back] == [step[0] for step in opposites]
+    assert staying or back == opposites
+
+    were_off = [cell for cell, _, after in back if not after and cell in start]
+    expected = ["Switched off temporarily: " + ", ".join(were_off)] if were_off else []
+    if staying:
+        where = (f"{cell} stays on channel {live[cell]} instead of {start[cell]}" for cell in staying)
+        expected.append(f"Not as it was, to avoid a clash or a barred channel: {', '.join(where)}.")
+    else:
+        expected.append("Everything is then as it was.")
+    assert summary.splitlines() == expected, summary
+    return set(staying)
+
+
+def retune(cells, start, locked, spots, band, samples=1, bars=None, options=()):
     """Each reading is the strongest of its `samples`."""
     with open("cells.csv", "w") as file:
         print("cell,channel,locked", file=file)
@@ -156,7 +210,7 @@ def retune(cells, start, locked, spots, band, samples=1, bars=None):
                 for cell, dbm in heard.items():
                     print(spot, cell, dbm - sample % 15, sep=",", file=file)
 
-    command = [os.environ["PROGRAM"], "cells.csv", "survey.csv", "--channels", str(band)]
+    command = [os.environ["PROGRAM"], "cells.csv", "survey.csv", "--channels", str(band), *options]
     if bars:
         with open("bars.csv", "w") as file:
             print("cell,barred", file=file)
@@ -185,6 +239,7 @@ def try_factory(side, band, seed):
     cells, start, locked, spots, gaps = draw_factory(random.Random(seed), side, band)
     printed = retune(cells, start, locked, spots, band)
     ours, _ = carry_out(printed, cells, start, locked, gaps, band)
+    assert not back_out(printed, cells, start, locked, spots, gaps, band)
     new = len(cells) - len(start)
     print(f"{len(cells)} cells, {new} new, {band} channels: {ours}")
     return ours.retuned / new
@@ -202,6 +257,7 @@ def try_clearing(side, band, seed):
     ours, theirs = carry_out(printed, cells, start, locked, gaps, band, bars)
     print(f"{len(cells)} cells, {len(forced)} on a barred channel: {ours}")
     assert int(re.search(r"fewer than (\d+)", printed)[1]) >= len(forced)
+    assert back_out(printed, cells, start, locked, spots, gaps, band, bars) >= forced
     return ours.retuned / (len(forced) + len(cells) - len(start))
 
 
@@ -230,6 +286,7 @@ def try_trades(cramped, roomy):
     ours, theirs = carry_out(printed, cells, start, locked, required_gaps(spots), 3)
     expected = Column(2 * (cramped + roomy), twice=roomy, off=cramped, locked=0, stranded=0)
     assert ours == theirs == expected, printed
+    assert not back_out(printed, cells, start, locked, spots, required_gaps(spots), 3)
 
 
 def try_copies(count):
