@@ -198,13 +198,16 @@ spec fn difference_at(site: Site, steps: [Step], index: Int) -> [u8] {
   "{cell.name} stays on channel {now} instead of {home}".bytes
 }
 
-spec fn closing_line(site: Site, steps: [Step]) -> [u8] {
-  if is_as_it_was(site, steps) { return "Everything is then as it was.\n".bytes }
-  differences = range_list(0, site.cells.size)
+spec fn differences_below(site: Site, steps: [Step], end: Int) -> [[u8]] {
+  range_list(0, end)
     .filter(cell => channel_after(site, steps, cell) != home_of(site, cell))
     .map(cell => difference_at(site, steps, cell))
+}
+
+spec fn closing_line(site: Site, steps: [Step]) -> [u8] {
+  if is_as_it_was(site, steps) { return "Everything is then as it was.\n".bytes }
   "Not as it was, to avoid a clash or a barred channel: ".bytes
-    + differences.join(", ")
+    + differences_below(site, steps, site.cells.size).join(", ")
     + ".\n".bytes
 }
 
@@ -232,10 +235,16 @@ fn closing_text(site: Site, steps: [Step]) -> Text {
   claim result.bytes == closing_line(site, steps)
 
   live = channels_after(site, steps)
-  changed = site.cells_where(cell => live[cell] != site.cells[cell].channel)
-  if changed.is_empty() { return "Everything is then as it was.\n" }
+  var differences = List<Text>()
+  for index, cell in site.cells {
+    invariant differences.map(text => text.bytes) == differences_below(site, steps, index)
+    invariant differences.is_empty()
+      == every done in 0..index { live[done] == site.cells[done].channel }
 
-  differences = changed.map(cell => difference(site.cells[cell], live[cell]))
+    if live[index] != cell.channel { differences.push(difference(cell, live[index])) }
+  }
+
+  if differences.is_empty() { return "Everything is then as it was.\n" }
   "Not as it was, to avoid a clash or a barred channel: {differences.join(", ")}.\n"
 }
 

@@ -128,6 +128,9 @@ pub fn is_safe_way_back(site: Site, steps: [Step], back: [Step]) -> Bool {
     invariant live.size == site.cells.size
     invariant every cell in 0..live.size { live[cell] == channel_after(site, both[..at], cell) }
     invariant every done in steps.size..at { is_clean(site, both, done) }
+    invariant every done in 0..at - steps.size {
+      if back[done].channel is some(channel) { not site.bars.is_barred(back[done].cell, channel) }
+    }
 
     live[step.cell] = step.channel
     if at < steps.size or step.channel is none { continue }
@@ -200,4 +203,15 @@ pub proof fn no_spot_suffers(
       interfere_after(site, steps[..at], readings[one], readings[other])
     }
   }
+}
+
+// The harm on the way back: however far it has got, no two radios clash, none is on a barred
+// channel, and no locked radio is touched.
+pub proof fn backing_out_does_no_harm(site: Site, steps: [Step], back: [Step], done: Size) {
+  require keeps_the_rules(site, steps), is_way_back(site, steps, back), done <= back.size
+  claim ends_with_pairs_apart(site, steps + back[..done])
+  claim ends_with_none_barred(site, steps + back[..done])
+  claim spares_locked_radios(site, back)
+
+  if done > 0 { backing_out_does_no_harm(site, steps, back, done - 1) }
 }
