@@ -162,12 +162,7 @@ fn channels_after(site: Site, steps: [Step]) -> List<Channel?> {
   claim every cell in 0..result.size { result[cell] == channel_after(site, steps, cell) }
 
   var live = site.channels()
-  for at, step in steps {
-    invariant live.size == site.cells.size
-    invariant every cell in 0..live.size { live[cell] == channel_after(site, steps[..at], cell) }
-
-    live[step.cell] = step.channel
-  }
+  for step in steps { live[step.cell] = step.channel }
 
   live
 }

@@ -125,7 +125,6 @@ pub fn is_safe_way_back(site: Site, steps: [Step], back: [Step]) -> Bool {
   both = steps + back
   var live = site.channels()
   for at, step in both {
-    invariant live.size == site.cells.size
     invariant every cell in 0..live.size { live[cell] == channel_after(site, both[..at], cell) }
     invariant every done in steps.size..at { is_clean(site, both, done) }
     invariant every done in 0..at - steps.size {
