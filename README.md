@@ -32,6 +32,7 @@ The files are CSV with a header row. Other columns are ignored.
 | `--bar LIST` | Bars these channels for every cell. |
 | `--cell-bars FILE` | `cell,barred`: bars the channels in a LIST for that cell. A cell may have no row, or several. The cells file will do if it has that column. |
 | `--effort N` | Search up to N times as long, for a smaller plan or after giving up. |
+| `--back-out` | Also print the steps that undo the plan. |
 
 A LIST is channels and inclusive ranges, separated by commas or spaces, such as `3,7-9` or `3 7-9`.
 In a file, one with commas needs quotes. A blank list bars nothing, and nor do numbers above the
@@ -85,9 +86,42 @@ no plan.
 | 4 | The search gave up, though a plan may exist. |
 | 5 | The old module's interference map disagrees with the survey. The pair is named. |
 
+## Backing out
+With `--back-out`, the table is followed by the steps that undo the plan, once all of it has been
+carried out. New cells stay off. The plan, the table and the exit code don't change.
+
+    $ tmp/main cells.csv survey.csv --channels 3 --back-out
+    1. Switch off press (temporarily)
+    2. Retune lathe from channel 1 to 3
+    3. Switch press back on, on channel 1
+    4. Switch on new cell paint on channel 1
+    ...
+
+    To back out:
+    1. Switch off new cell paint
+    2. Switch off press (temporarily)
+    3. Retune lathe from channel 3 to 1
+    4. Switch press back on, on channel 3
+
+    Switched off temporarily: press
+    Everything is then as it was.
+
+The way back never brings back a clash that the plan mended, or returns a radio to a barred channel.
+Such a radio stays where the plan put it, and so does any radio whose old channel would then clash
+with it. Their steps are left out, and the last line names them. In the sample, welding and stores
+clashed on channel 2 before the work:
+
+    $ tmp/main sample/cells.csv sample/survey.csv --channels 5 --back-out
+    ...
+
+    To back out:
+    1. Switch off new cell assembly
+
+    Not as it was, to avoid a clash or a barred channel: welding stays on channel 3 instead of 2.
+
 ## What's proved
 The proofs start from the cells, readings and bars as they were read, and from the signal figures
-above. They end at the printed text above the comparison table. They don't rule out a run that
+above. They end at the printed text, apart from the comparison table. They don't rule out a run that
 crashes, gives up or takes too long.
 
 ### Proved of the search and the report
@@ -104,6 +138,10 @@ crashes, gives up or takes too long.
 - The printed steps are the ones that were checked, in order, with the right names and channels. A
   step is marked "(temporarily)" exactly when a later one touches the same radio.
 - The line below them names every radio that a step switches off, and no other.
+- With `--back-out`, both of those go for the way back too, except that new cells aren't named as
+  switched off temporarily. It says that everything is then as it was exactly when its steps leave
+  every radio on its old channel and every new cell off. Otherwise it names just the radios that
+  differ, with both channels.
 - Keeping only a cell's strongest reading at each spot doesn't change which cells interfere, or by
   how much.
 
@@ -121,6 +159,11 @@ proved that no steps are printed unless they did:
   - A locked radio is on its own channel throughout.
   - No step makes two live radios clash, or puts a radio outside the band.
   - No step puts a radio on a channel that's barred for it, and none is on one at the end.
+- The way back keeps these rules (src/safety.stet). One that doesn't is a crash, and one that does is
+  proved to pass.
+  - It only touches radios that the plan touched, and so no locked one.
+  - At no point do two live radios clash, or is one on a barred channel. No step leaves the band.
+  - At the end, the new cells are off, and every other radio is on the air.
 - The steps retune no more radios than a usable plan from the old module, or than the plan that was
   found before any outage was saved. More would be a crash.
 
@@ -140,6 +183,10 @@ The C module runs in a sandbox. A plan of its own that clashes or leaves the ban
 - That an overcrowded spot is always noticed, and that an open hall with room gets a plan with no
   outage. 200 halls are compared with a count, and so are 160 with just enough room left by `--bar`.
   If only one cell is new or on a barred channel, the plan has to be the smallest.
+- That the way back passes its check, and that it undoes every step, last first, if no radio clashed
+  or was on a barred channel before the work. Otherwise, that no more radios could return as well.
+  Thousands of small sites are compared with brute force, and test/factory.py carries out the printed
+  way back.
 - That a locked radio on a barred channel, or a cell with every channel barred, is reported first.
 - Reading the files and options, including the lists of bars and which rows belong to one spot, and
   that a survey within the limits is accepted.

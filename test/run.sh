@@ -23,6 +23,15 @@ sample=$(dirname "$0")/../sample
 expect_exit 0 "$PROGRAM" "$sample/cells.csv" "$sample/survey.csv" --channels 5
 diff "$sample/expected.txt" out
 
+expect_exit 0 "$PROGRAM" "$sample/cells.csv" "$sample/survey.csv" --channels 5 --back-out
+cat "$sample/expected.txt" - <<'END' | diff - out
+
+To back out:
+1. Switch off new cell assembly
+
+Not as it was, to avoid a clash or a barred channel: welding stays on channel 3 instead of 2.
+END
+
 expect_exit 2 "$PROGRAM" missing "$sample/survey.csv" --channels 5
 expect_text err 'no such file or folder'
 
