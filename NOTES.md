@@ -48,8 +48,9 @@
 - In a list of bars, a number is digits alone, of any length. Spare commas and spaces are ignored.
 - Bars count as given whenever either option is, even if they bar nothing. That adds the table's last
   row, and the advice about fewer bars.
-- On the way back, a radio returns to its old channel or isn't touched at all. If two radios clashed
-  before the work and either could return, the one that the plan began to move later does. No more
-  could return as well, though another choice might have let more return.
+- On the way back, a radio returns to its old channel or isn't touched at all. Those that the plan
+  began to move last get the first chance, each along with any that are in its way. That settles
+  which of two that clashed returns, though another choice might have let more return. Those that
+  stay are named in the order of the cells file.
 - If a radio that stays is in the way of a wait on a spare channel, the way back switches the waiting
   radio off instead. It doesn't look for another spare channel.

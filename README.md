@@ -138,10 +138,10 @@ crashes, gives up or takes too long.
 - The printed steps are the ones that were checked, in order, with the right names and channels. A
   step is marked "(temporarily)" exactly when a later one touches the same radio.
 - The line below them names every radio that a step switches off, and no other.
-- With `--back-out`, both of those go for the way back too, except that new cells aren't named as
-  switched off temporarily. It says that everything is then as it was exactly when its steps leave
-  every radio on its old channel and every new cell off. Otherwise it names just the radios that
-  differ, with both channels.
+- The way back is printed as it was checked too, and names every radio that it switches off, other
+  than the new cells. It says that everything is then as it was exactly when its steps leave every
+  radio on its old channel and every new cell off. Otherwise it names just the radios that differ,
+  with both channels.
 - Keeping only a cell's strongest reading at each spot doesn't change which cells interfere, or by
   how much.
 
