@@ -121,18 +121,22 @@ clashed on channel 2 before the work:
 
 ## What's proved
 The proofs start from the cells, readings and bars as they were read, and from the signal figures
-above. They end at the printed text, apart from the comparison table. They don't rule out a run that
+above. So they know nothing of interference that the survey missed, or that a misspelled spot hides.
+They end at the printed text, apart from the comparison table. They don't rule out a run that
 crashes, gives up or takes too long.
+
+Below, the old module's plan is *usable* if it gives every cell a channel that isn't barred for it,
+and moves no locked radio.
 
 ### Proved of the search and the report
 - When it says that no plan retunes fewer radios, or that none retunes fewer than some number,
-  that's true of every plan that keeps the bars, on a site of any size. It only reaches the verdict
-  that there's no plan when there's none. src/plans.stet says what a plan is, and
-  src/proofs/outward.stet and src/crowds.stet have the arguments.
+  that's true of every plan that keeps the bars, on a site of any size. It only decides that there's
+  no plan when there's none. src/plans.stet says what a plan is, and src/proofs/outward.stet and
+  src/crowds.stet have the arguments.
 - The search for fewer outages and second retunings never ends on a plan that retunes more radios.
 - No site is planned unless every level that was read is below 0, and every cell has one of -80 or
   more.
-- It never gives up when the old module's plan is usable, which includes keeping the bars.
+- It never gives up when the old module's plan is usable.
 - The channels that count as barred are just those in the ranges that were read, however they
   overlap.
 - The printed steps are the ones that were checked, in order, with the right names and channels. A
@@ -141,7 +145,7 @@ crashes, gives up or takes too long.
 - The way back is printed as it was checked too, and names every radio that it switches off, other
   than the new cells. It says that everything is then as it was exactly when its steps leave every
   radio on its old channel and every new cell off. Otherwise it names just the radios that differ,
-  with both channels.
+  with both channels. That a clash or a barred channel really keeps them there is only tested.
 - Keeping only a cell's strongest reading at each spot doesn't change which cells interfere, or by
   how much.
 
@@ -163,7 +167,8 @@ proved that no steps are printed unless they did:
   proved to pass.
   - It only touches radios that the plan touched, and so no locked one.
   - At no point do two live radios clash, or is one on a barred channel. No step leaves the band.
-  - At the end, the new cells are off, and every other radio is on the air.
+  - At the end, the new cells are off, and every other radio is on the air. That the radios return
+    to their old channels is only tested.
 - The steps retune no more radios than a usable plan from the old module, or than the plan that was
   found before any outage was saved. More would be a crash.
 
@@ -178,15 +183,16 @@ The C module runs in a sandbox. A plan of its own that clashes or leaves the ban
   move.
 - That no plan of the same size has fewer outages, or as many and fewer second retunings, unless the
   search was cut short. Thousands of small sites are compared with brute force, and 400 crowded
-  floors with the second solver, or 150 with bars. At any effort, a usable old plan of that size
-  isn't gentler, if it too only waits on allowed channels.
-- That an overcrowded spot is always noticed, and that an open hall with room gets a plan with no
-  outage. 200 halls are compared with a count, and so are 160 with just enough room left by `--bar`.
-  If only one cell is new or on a barred channel, the plan has to be the smallest.
+  floors with the second solver, or 150 with bars. Even if the search was cut short, a usable old
+  plan of the same size does no better, unless one of its radios waits on a barred channel.
+- That a spot with too many cells for the band is noticed, and that an open hall with room gets a
+  plan with no outage. Neither has to hold with `--cell-bars`. 200 halls are compared with a count,
+  and so are 160 with just enough room left by `--bar`. If only one cell is new or on a barred
+  channel, the plan has to be the smallest.
 - That the way back passes its check, and that it undoes every step, last first, if no radio clashed
-  or was on a barred channel before the work. Otherwise, that no more radios could return as well.
-  Thousands of small sites are compared with brute force, and test/factory.py carries out the printed
-  way back.
+  or was on a barred channel before the work. Otherwise, that no radios that stay could safely join
+  those that return, though another choice might let more return. Thousands of small sites are
+  compared with brute force, and test/factory.py carries out the printed way back.
 - That a locked radio on a barred channel, or a cell with every channel barred, is reported first.
 - Reading the files and options, including the lists of bars and which rows belong to one spot, and
   that a survey within the limits is accepted.
