@@ -1,5 +1,97 @@
 # Reviews
 
+## 2027-01-09, a second review, at fef1670
+Three more bugs were found, by looking where the review below didn't. Its two bugs are still open,
+since no code has changed.
+
+### Bugs, worst first
+**1. A radio is switched off, though one wait on a clear channel would let all the rest move.**
+Take `--channels 4`, with no locks, bars or earlier clashes. The cells, in order, are a on 2, b on 1,
+c on 1, d on 4, e on 4, and new. Each of these pairs is heard at a spot of its own:
+
+    -55: a new        -65: a e, b d, b e        -75: a c, c d, c e, d new
+
+| What it printed, at `--effort` 1 and 1000000 | The right answer |
+|-|-|
+| Retune d from channel 4 to 3 | Retune c from channel 1 to 3 (temporarily) |
+| Switch off a (temporarily) | Retune a from channel 2 to 1 |
+| Retune c from channel 1 to 2 | Retune c from channel 3 to 2 |
+| Switch a back on, on channel 1 | Retune d from channel 4 to 3 |
+| Switch on new cell new on channel 4 | Switch on new cell new on channel 4 |
+
+- Both end on the same channels, and there's just one ring. README.md lists it as tested that a radio
+  "isn't switched off when one wait on a clear, allowed channel would let all the rest move". The
+  ticket in a3461e4 counts plans as they were then put in order, but doesn't ask for that order.
+- It's rare: 17 of the 16,485 small random sites that had an outage. It also happened on made-up
+  floors of 100 and 900 cells, where it was the plan's only outage.
+- It happens where rings overlap too. Take 4 channels, a on 2, hub on 1, b on 2, x on 4, and new. The
+  pairs a hub, hub b, a x, a new and hub new each share a spot at -75. With `--cell-bars`, leave a
+  only 1 and 3, hub 2 and 3, b 1, x 2 and new 3. It has a wait on 3, and switches hub off. If hub
+  waited there instead, nothing else would have to step aside.
+
+**2. Some spots that differ only in case or an invisible character are taken for two, and the plan
+has a clash.** Use the files of the first bug below, with these in place of `bay 1` and `bay1`:
+
+- `GİRİŞ` and `Giriş`, or `KAPI 1` and `kapı 1`. Each is one Turkish name, in capitals and not.
+- `bay`, and `bay` followed by the control character U+0000, U+0001, U+001A, U+007F or U+009D.
+
+The right answer is exit 2, naming the line, as for `STRASSE` and `Straße`. NOTES.md says that such
+names are a mistake. It exits with 0 and no warning, and puts paint on the channel of press.
+
+**3. A large site that needs no retuning can take minutes.** These 99,856 cells repeat a pattern of
+16 channels. None clash, and one is new.
+
+    grid = [(x, y) for x in range(316) for y in range(316)]
+    random.Random(1).shuffle(grid)
+    with open("cells.csv", "w") as cells, open("survey.csv", "w") as survey:
+        print("cell,channel,locked", file=cells)
+        print("spot,cell,dbm", file=survey)
+        for x, y in grid:
+            print(f"c{x}-{y},{1 + x % 4 * 4 + y % 4 if x + y else ''},", file=cells)
+            for a in range(x, min(x + 4, 316)):
+                for b in range(y, min(y + 4, 316)):
+                    print(f"s{x}-{y},c{a}-{b},-75", file=survey)
+
+- Right answer: `1. Switch on new cell c0-0 on channel 1`, in seconds. README.md only warns of a band
+  with almost no room, and here at least 4 channels are unused. The ticket in a3461e4 asked that
+  100,000 cells still take seconds.
+- What it did: it printed that after 188 s with `--channels 20`, 112 s with 24, and 5 s with 32. Only
+  the old module's column differed.
+- A floor of 10,000 cells that are 10 m apart, 200 of them new, needed no retuning either. It took
+  53 s with 77 channels, and 2 s with 160.
+- Each time is from one run. Those with 20 and 32 channels had the machine to themselves.
+
+### For the owner to decide
+- **More effort can give a worse plan.** One floor of 196 cells got 46 retunings and 1 outage at the
+  usual effort, 39 and 3 at `--effort 2`, and 50 and 4 at `--effort 4`. README.md offers the option
+  "for a smaller plan". With `rng = random.Random(43)` and `band = rng.choice([8, 9])`, the floor is
+  `factory.draw_factory(rng, rng.choice([10, 14, 20]), band)`.
+- **It gives up in a large open hall that has room and one lock.** Take 1,204 channels and one spot at
+  -55. Put r0 to r319 on 1, 4, … 958, fixed (locked) on 961, and r320 to r399 on 965, 968, … 1202.
+  List them in sorted order, and then one new cell. It exits with 4. With `--effort 2`, or even
+  `--bar ""`, it retunes 80. Such halls of up to 300 cells got a plan, and those of 600 or more didn't.
+- **An open hall with room can have an outage if its radios already clash,** though README.md lists
+  "no outage" as tested. It can't always be avoided, as with two radios on 2 of 4 channels at -55.
+- **Many full halls take minutes.** Give each of 10,000 halls five radios on 2, 5, … 14, a locked one
+  on 19 of 19, and a new cell, at -55. That took 192 s. README.md only says "longer".
+- **Spots that look the same can hide a clash,** as in bug 2. That happened with a straight and a curly
+  apostrophe, a hyphen and a no-break hyphen, and a Latin and a Cyrillic A. README.md may count these
+  as misspellings.
+
+### What was tried
+- About 182,000 sites of 4 to 9 cells, built around a known plan. All got a plan, and each outage was
+  compared with every single wait. So were the outages on about 120 larger floors.
+- 48 dense floors of 100 to 900 cells with a known plan, in up to 97 channels, with and without locks.
+  The printed steps were safe, and never retuned more radios than the known plan.
+- 278 halls of 12 to 128 cells, with locks, `--bar`, several new cells and earlier clashes. All got a
+  plan. Also halls of up to 1,000 with a lock, and up to 10,000 copies of a hall.
+- 10,000 cells that are all new, or that have half or all of their channels barred, which took
+  seconds. 76 floors at three efforts, up to 30 copies of a floor, and a hard floor in an easy factory.
+- Closed standard streams, a missing main.foreign, running through a link, swapped files, a folder for
+  a file, misplaced options, and piping it into itself. Each ran properly, or said what was wrong.
+
+README.md's account of what's proved wasn't checked again, as the issue asked.
+
 ## 2027-01-09, at 0af7590
 Two bugs were found. No printed step broke a rule on the survey as it was read.
 
