@@ -823,3 +823,38 @@ test "--back-out takes no value" with scenarios {
     retune(paint_cells, "--channels 4 {each("--back-out yes", "--back-out=yes")}", paint_survey)
   expect result.exit_code == 2 and result.stdout == ""
 }
+
+test "a spot that's written in two ways is refused, whatever the spacing or the kind of i"
+    with scenarios {
+  (one, other) =
+    each(("bay 1", "bay1"), ("GİRİŞ", "Giriş"), ("KAPI 1", "kapı 1"), ("bay", "bay\u{1a}"))
+  survey = "spot,cell,dbm\n{one},press,-50\n{other},paint,-50\n"
+  expect retune("press,1,\npaint,,", "--channels 4", survey)
+    == refusal(2, "survey: line 3: this spot's name is written differently on line 2")
+}
+
+test "a cell that's written with and without a space is refused" with scenarios {
+  survey = "spot,cell,dbm\nnorth,press 1,-50\nyard,lathe,-50\nsouth,press1,-50\n"
+  expect retune("press 1,1,\nlathe,4,\npress1,,", "--channels 4", survey)
+    == refusal(2, "cells: line 4: press1 is listed twice")
+}
+
+test "a space between two digits tells spots apart" with scenarios {
+  survey = "spot,cell,dbm\n1 11,press,-50\n11 1,lathe,-50\n111,paint,-50\n"
+  expect retune("press,1,\nlathe,1,\npaint,,", "--channels 1", survey) == CommandResult {
+    stdout: """
+      1. Switch on new cell paint on channel 1
+
+      No radio has to be switched off.
+      No plan retunes fewer radios.
+
+                                       This plan  Old module
+      Radios retuned                           0           0
+      Radios retuned twice                     0           0
+      Radios switched off temporarily          0           0
+      Locked radios disturbed                  0           0
+      Cells left without a channel             0           0
+
+      """,
+  }
+}
