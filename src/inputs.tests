@@ -1,3 +1,5 @@
+import random
+
 fn cells_mistake(rows: Str) -> Text {
   _ = read_cells("cell,channel,locked\n{rows}", 6) catch e { return e.message }
   "no mistake"
@@ -121,6 +123,74 @@ test "names that a reader can tell apart are different spots" (
   if one.map(each => each.0) == other.map(each => each.0) { return }
   text = "spot,cell,dbm\n{spell(one, 0)},a,-50\n{spell(other, 0)},a,-50"
   expect read_survey(text, [Cell { name: "a" }]).map(reading => reading.spot) == [0, 1]
+}
+
+// Each row is one letter or digit, in all the ways that it's written here. The digits come last.
+const symbols: List<List<Text>> = [
+  ["i", "I", "İ", "ı", "I\u{307}", "i\u{307}", "\u{ff29}"],
+  ["í", "Í", "ı\u{301}", "İ\u{301}"],
+  ["ị", "Ị", "İ\u{323}", "ı\u{323}"],
+  ["z", "Z"],
+  ["ż", "Ż", "z\u{307}", "Z\u{1a}\u{307}"],
+  ["1", "\u{ff11}"],
+  ["\u{661}"],
+]
+
+const first_digit = 5
+const unseen = ["", "", "\u{0}", "\u{1a}", "\u{7f}", "\u{9d}", "\u{200b}", "\u{fff9}"]
+const spaces = [" ", "  ", "\t", "\n", "\u{85}", "\u{a0}", "\u{3000}", " \u{1} "]
+
+// Returns a name, and all that counts in it: its symbols, with none for a space between digits.
+fn random_name(edit rng: random.Rng) -> (Text, List<Int?>) {
+  var name = "", meaning = List<Int?>()
+  for _ in 0..rng.between(1, 3) {
+    symbol = rng.below(symbols.size)
+    name.add(unseen[rng.below(unseen.size)])
+    if rng.below(2) == 0 {
+      name.add(spaces[rng.below(spaces.size)])
+      follows_digit = meaning.last() is some(some(last)) and last >= first_digit
+      if follows_digit and symbol >= first_digit { meaning.push(none) }
+    }
+
+    name.add(symbols[symbol][rng.below(symbols[symbol].size)])
+    name.add(unseen[rng.below(unseen.size)])
+    meaning.push(symbol)
+  }
+
+  ("{name}\u{a0}", meaning)
+}
+
+test "two spots are refused just when they have the same letters and the same numbers" {
+  var rng = random.new(27), refused = 0
+  for _ in 0..30_000 {
+    (one, other) = (random_name(edit rng), random_name(edit rng))
+    is_respelled = one.1 == other.1 and one.0.trim() != other.0.trim()
+    expect survey_mistake("\"{one.0}\",a,-50\n\"{other.0}\",a,-50")
+      == if is_respelled {
+        "line 3: this spot's name is written differently on line 2"
+      } else {
+        "no mistake"
+      }
+
+    if is_respelled { refused += 1 }
+  }
+
+  expect refused > 300
+}
+
+test "no character's case or encoding makes another name, and nor does one that can't be seen" {
+  set_time_limit(60s)
+  for code in 0..0x2_0000 {
+    c = Char.of(u32(code)) else continue
+    name = "a{c}b"
+    for way in [unicode.upper(name), unicode.lower(name), unicode.nfkd(name), "a {c} b"] {
+      expect likeness(way) == likeness(name)
+    }
+
+    if c.is_space() or unicode.category(c) is :control | :format {
+      expect likeness(name) == likeness("ab")
+    }
+  }
 }
 
 const levels = ["-120", "-80.01", "-80", "-55", "-0.01", "-0", "0", "75"]
