@@ -22,6 +22,8 @@
     goes for the way back too.
 11. The way back only touches radios that the plan touched.
 12. I'm only told that everything is then as it was when that's true.
+13. Names that differ only in case, spacing or invisible characters are never planned as two, unless
+    the spacing separates digits.
 
 ## Other rules
 - The same input and effort always give the same plan, since effort is counted and not timed.
@@ -34,8 +36,9 @@
 - New cells are switched on last.
 - If a cell is read more than once at a spot, its strongest reading counts.
 - A live radio outside the band, a locked cell with no channel, a name that's listed twice and a
-  reading of an unlisted cell are mistakes in the input. So are two cells, or two spots, whose
-  names differ only in case, spacing, invisible characters or how a letter is encoded.
+  reading of an unlisted cell are mistakes in the input.
+- In a name, a digit may be in any script, and a tab or a line break is spacing. The invisible
+  characters are Unicode's control, format and default ignorable ones. A name needs more than those.
 - The old module's plan is put in working order in the same way before it's counted, but as if there
   were no bars. It's usable if it gives every cell a channel that isn't barred for it, and moves no
   locked radio.

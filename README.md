@@ -47,8 +47,16 @@ The C module in legacy/ is a stand-in, written from the spec's description. Its 
 and so is that it knows nothing of locks. Before using this on a real network, put the real module
 behind src/legacy.c, and its figures in src/survey.stet.
 
-Any other mistyped reading is believed, such as -7 for -75. A misspelled spot can't be noticed either,
-unless it only differs in case, spacing or encoding. Either mistake can hide interference.
+Two spots, or two cells, are refused if their names differ only in case, spacing, encoding or
+invisible characters, such as control characters. I, i, İ and ı count as one letter. Spacing between
+two digits counts as one space, so `bay 1` and `bay1` are refused, but `1 11` and `11 1` are two spots.
+
+These mistakes can't be noticed, and each can hide interference:
+- Any other mistyped reading is believed, such as -7 for -75.
+- A spot that's misspelled in any other way is another spot. Look-alike letters and punctuation make
+  different names, such as a Latin and a Cyrillic A, or a straight and a curly apostrophe.
+- Readings may be lost to a file that's cut off, or to ditto marks (`"`), which CSV takes for quotes
+  around the rows between them.
 
 ## Output
 Do the steps one at a time. Where radios wait for each other in a ring, one of them moves to a spare

@@ -51,10 +51,42 @@ fn each_row<n>(text: Str, columns: [Str; n], handle: fn(Int, [Str; n]) fails Mis
 fn likeness(name: Str) -> Text {
   var visible = ""
   for c in unicode.nfkc(name).chars {
-    if not unicode.is_default_ignorable(c) { visible.push_char(c) }
+    if c.is_space() or not is_invisible(c) { visible.push_char(c) }
   }
 
-  unicode.name_key(unicode.words(visible).join(" "))
+  with_plain_i(unicode.name_key(without_spacing(visible)))
+}
+
+fn is_invisible(c: Char) -> Bool {
+  unicode.is_default_ignorable(c) or unicode.category(c) is :control | :format
+}
+
+// One space is kept between two digits, since "1 11" and "11 1" are different places.
+fn without_spacing(name: Str) -> Text {
+  var joined = "", ends_in_digit = false
+  for word in unicode.words(name) {
+    chars = word.char_list()
+    if ends_in_digit and unicode.is_digit(chars[0]) { joined.push(' ') }
+    joined.add(word)
+    ends_in_digit = unicode.is_digit(chars[chars.size - 1])
+  }
+
+  joined
+}
+
+const dot_above = '\u{307}'
+
+// Turkish pairs İ with i and I with ı, and other languages pair I with i, so all four count as one.
+// In lower case, İ is an i with an extra dot, which may come after other accents.
+fn with_plain_i(lower_case: Str) -> Text {
+  var plain = "", is_on_i = false
+  for c in unicode.nfd(lower_case).chars {
+    if unicode.category(c) is not :nonspacing_mark { is_on_i = c is 'i' | 'ı' }
+    if is_on_i and c == dot_above { continue }
+    plain.push_char(if c == 'ı' { 'i' } else { c })
+  }
+
+  plain
 }
 
 pub fn read_cells(text: Str, channel_count: Channel) -> List<Cell> {

@@ -167,7 +167,7 @@ test "two spots are refused just when they have the same letters and the same nu
     is_respelled = one.1 == other.1 and one.0.trim() != other.0.trim()
     expect survey_mistake("\"{one.0}\",a,-50\n\"{other.0}\",a,-50")
       == if is_respelled {
-        "line 3: this spot's name is written differently on line 2"
+        "line {3 + one.0.count("\n")}: this spot's name is written differently on line 2"
       } else {
         "no mistake"
       }
