@@ -858,3 +858,35 @@ test "a space between two digits tells spots apart" with scenarios {
       """,
   }
 }
+
+// Each pair is heard at a spot of its own, both at this level.
+fn survey_of(pairs: [(Str, Str, Int)]) -> Text {
+  "spot,cell,dbm\n" + pairs.map(((a, b, dbm)) => "{a}-{b},{a},{dbm}\n{a}-{b},{b},{dbm}\n").join("")
+}
+
+test "one outage is enough for two rings that share a radio" with scenarios {
+  survey = survey_of([("a", "c", -75), ("a", "d", -75), ("b", "d", -75), ("b", "c", -65)])
+  barred = "a,1 2 4\nb,1 2 4\nc,2 3 4\nd,1 3 4\n"
+  expect retune("a,1,\nb,2,\nc,4,\nd,3,", "--channels 4 --cell-bars bars", survey, barred)
+    == CommandResult {
+      stdout: """
+        1. Switch off b (temporarily)
+        2. Retune d from channel 3 to 2
+        3. Retune a from channel 1 to 3
+        4. Retune c from channel 4 to 1
+        5. Switch b back on, on channel 3
+
+        Switched off temporarily: b
+        No plan retunes fewer radios.
+
+                                         This plan  Old module
+        Radios retuned                           4           3
+        Radios retuned twice                     0           0
+        Radios switched off temporarily          1           0
+        Locked radios disturbed                  0           0
+        Cells left without a channel             0           0
+        Cells left on a barred channel           0           3
+
+        """,
+    }
+}

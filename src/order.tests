@@ -1,4 +1,5 @@
 import random
+import ./legacy { Gap }
 import ./safety
 import ./samples {
   all_plans, is_barred, live, new_cell, off, random_site, site_of, tune, with_bars,
@@ -156,4 +157,24 @@ test "radios that are ordered apart from the rest get the same steps as in the w
   }
 
   expect splits > 50
+}
+
+fn switched_off(steps: [Step]) -> List<Size> {
+  steps.filter(step => step.channel is none).map(step => step.cell)
+}
+
+test "a row of five radios that trade two channels has two outages, however it's listed" {
+  var rng = random.new(28), row: List<Size> = [0, 1, 2, 3, 4]
+  for _ in 0..1_000 {
+    var pairs = List.filled_by(4, at => {
+      (Size(min(row[at], row[at + 1])), Size(max(row[at], row[at + 1])), Gap(1))
+    })
+
+    rng.shuffle(edit pairs)
+    is_inner = List.filled_by(5, cell => cell == row[1] or cell == row[3])
+    site = site_of(2, is_inner.map(inner => live(if inner { 2 } else { 1 })), pairs)
+    steps = working_order(site, is_inner.map(inner => Channel.of(if inner { 1 } else { 2 })))
+    expect safety.is_safe(site, steps) and switched_off(steps).size == 2
+    rng.shuffle(edit row)
+  }
 }
