@@ -1,8 +1,10 @@
+import graph
 import random
+import ./disruption
 import ./legacy { Gap }
 import ./safety
 import ./samples {
-  all_plans, is_barred, live, new_cell, off, random_site, site_of, tune, with_bars,
+  all_plans, is_barred, live, new_cell, off, random_change, random_site, site_of, tune, with_bars,
   with_random_bars,
 }
 
@@ -177,4 +179,76 @@ test "a row of five radios that trade two channels has two outages, however it's
     expect safety.is_safe(site, steps) and switched_off(steps).size == 2
     rng.shuffle(edit row)
   }
+}
+
+// Tries every order that keeps each radio's own steps in theirs. A state has a bit for each step
+// that's done.
+fn has_safe_order(site: Site, steps: [Step]) -> Bool {
+  all_done = (u64(1) << steps.size) - 1
+  found = graph.first_reachable(
+    [u64(0)],
+    done => done == all_done,
+    done => {
+      var channels = site.channels(), next = List<u64>(), is_pending = Set<Size>()
+      for at, step in steps {
+        if (done >> at) % 2 == 1 { channels[step.cell] = step.channel }
+      }
+
+      for at, step in steps {
+        if (done >> at) % 2 == 1 or not is_pending.add(step.cell) { continue }
+        if step.channel is some(channel) and not site.is_clear(step.cell, channel, channels) {
+          continue
+        }
+
+        next.push(done | (u64(1) << at))
+      }
+
+      next
+    },
+  )
+
+  found is not none
+}
+
+test "no radio is switched off if another order of the steps would keep it on" {
+  set_time_limit(120s)
+  var rng = random.new(29), outages = 0, beside_waits = 0
+  for round in 0..20_000 {
+    var (site, target) = random_change(edit rng, rng.between(4, 10), rng.between(3, 7))
+    if round % 2 == 1 { site = with_spares_barred(edit rng, site, target) }
+    steps = working_order(site, target)
+    expect safety.is_safe(site, steps) and final_channels(site, steps) == target
+
+    for at, step in steps {
+      if step.channel is not none { continue }
+      expect not has_safe_order(site, steps[..at] + steps[at + 1..])
+      outages += 1
+      if disruption.measure(site, steps).retuned_twice > 1 { beside_waits += 1 }
+    }
+  }
+
+  expect outages > 5_000 and beside_waits > 200
+}
+
+// Bars some of each radio's channels, but never its target.
+fn with_spares_barred(edit rng: random.Rng, site: Site, target: [Channel?]) -> Site {
+  band = List.filled_by(site.channel_count, at => Channel(at + 1))
+  with_bars(site, [], target.map(to => band.filter(channel => channel != to and rng.below(3) == 0)))
+}
+
+fn final_channels(site: Site, steps: [Step]) -> List<Channel?> {
+  var channels = site.channels()
+  for step in steps { channels[step.cell] = step.channel }
+  channels
+}
+
+// An outage is needless just if the radios on both sides of it are switched off too.
+test "a row of a thousand radios that trade two channels has no needless outage" {
+  count = 1_000
+  pairs = List.filled_by(count - 1, at => (Size(at), Size(at + 1), Gap(1)))
+  row = site_of(2, List.filled_by(count, at => live(1 + at % 2)), pairs)
+  steps = working_order(row, List.filled_by(count, at => Channel.of(2 - at % 2)))
+  were_off = Set.of(switched_off(steps))
+  expect safety.is_safe(row, steps)
+  expect were_off.all(cell => row.rivals[cell].any(rival => not were_off.has(rival.cell)))
 }

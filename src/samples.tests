@@ -91,3 +91,27 @@ pub fn all_plans(site: Site) -> List<List<Channel?>> {
 
   plans
 }
+
+// Makes a site of live radios and a plan for it by chance, so that many are in rings that overlap.
+// A few of the radios may already clash.
+pub fn random_change(
+  edit rng: random.Rng,
+  cell_count: Size,
+  channel_count: Channel,
+) -> (Site, List<Channel?>) {
+  homes = List.filled_by(cell_count, _ => Channel(rng.between(1, channel_count)))
+  targets = homes.map(_ => Channel(rng.between(1, channel_count)))
+  var pairs = List<(Size, Size, Gap)>()
+  density = rng.between(3, 10)
+  for cell in 0..cell_count {
+    for earlier in 0..cell {
+      gap: Gap = [1, 1, 1, 2, 2, 3][rng.below(6)]
+      if rng.below(10) >= density or (targets[cell] - targets[earlier]).abs() < gap { continue }
+      if (homes[cell] - homes[earlier]).abs() >= gap or rng.below(10) == 0 {
+        pairs.push((earlier, cell, gap))
+      }
+    }
+  }
+
+  (site_of(channel_count, homes.map(home => live(home)), pairs), targets.map(to => some(to)))
+}
