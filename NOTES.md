@@ -16,7 +16,7 @@
 5. Few radios are retuned, and never more than in a usable plan from the old module.
 6. I'm only told that a plan is the smallest, or that there is none, when that's true with my bars.
 7. Nothing is planned on an interference map that disagrees with the survey.
-8. Saving an outage or a second retuning never makes a plan retune more radios.
+8. Saving an outage or a second retuning never makes a plan retune more radios, or a step unsafe.
 9. Nothing is planned for a cell that the survey never really heard.
 10. No step ever puts a radio on a channel that's barred for it, and none is on one at the end. That
     goes for the way back too.
@@ -24,13 +24,15 @@
 12. I'm only told that everything is then as it was when that's true.
 13. Names that differ only in case, spacing or invisible characters are never planned as two, unless
     the spacing separates digits.
+14. Within README.md's limit, no radio is switched off when reordering the plan's steps would keep it
+    on.
 
 ## Other rules
 - The same input and effort always give the same plan, since effort is counted and not timed.
 - Disruption is counted in radios, and every radio counts the same.
 - Each ring is broken by one radio of its own, even if two that stepped aside would save an outage.
-  Where rings overlap, another order of the same plan may switch fewer off. Plans are compared as
-  they're put in order by these rules.
+  Where rings overlap, switching off other radios might take fewer. Plans are compared as they're
+  put in order by these rules.
 - Live radios that already clash are retuned too. Such a clash lasts until the step that mends it.
 - A map from the old module that differs from the survey's is refused, even a more cautious one.
 - New cells are switched on last.

@@ -1,5 +1,6 @@
 // Puts the changes from a site's channels to a target plan in an order that creates no clash.
 import ./bars { Bars }
+import ./outages
 import ./safety { Step }
 import ./site { Channel, Rival, Site }
 
@@ -67,6 +68,8 @@ fn Work.move_all(edit self, movers: [Size]) {
       @move_ready_radios()
     }
   }
+
+  @steps = outages.save(@site, @target, replace(edit @steps, []))
 }
 
 fn Work.waits_for(self, cell: Size, rival: Rival) -> Bool {
