@@ -890,3 +890,61 @@ test "one outage is enough for two rings that share a radio" with scenarios {
         """,
     }
 }
+
+test "a radio waits on a channel before another is retuned to it" with scenarios {
+  survey = survey_of([
+    ("a", "paint", -55),
+    ("a", "e", -65),
+    ("b", "d", -65),
+    ("b", "e", -65),
+    ("a", "c", -75),
+    ("c", "d", -75),
+    ("c", "e", -75),
+    ("d", "paint", -75),
+  ])
+  expect retune("b,1,\nc,1,\na,2,\nd,4,\ne,4,\npaint,,", "--channels 4 --back-out", survey)
+    == CommandResult {
+      stdout: """
+        1. Retune c from channel 1 to 3 (temporarily)
+        2. Retune a from channel 2 to 1
+        3. Retune c from channel 3 to 2
+        4. Retune d from channel 4 to 3
+        5. Switch on new cell paint on channel 4
+
+        No radio has to be switched off.
+        No plan retunes fewer radios.
+
+                                         This plan  Old module
+        Radios retuned                           3           1
+        Radios retuned twice                     1           0
+        Radios switched off temporarily          0           0
+        Locked radios disturbed                  0           0
+        Cells left without a channel             0           1
+
+        To back out:
+        1. Switch off new cell paint
+        2. Retune d from channel 3 to 4
+        3. Retune c from channel 2 to 3 (temporarily)
+        4. Retune a from channel 1 to 2
+        5. Retune c from channel 3 to 1
+
+        Everything is then as it was.
+
+        """,
+    }
+}
+
+test "the radio that two rings share is the one that waits" with scenarios {
+  survey = survey_of([
+    ("a", "hub", -75),
+    ("hub", "b", -75),
+    ("a", "x", -75),
+    ("a", "new", -75),
+    ("hub", "new", -75),
+  ])
+  barred = "a,2 4\nhub,1 4\nb,2-4\nx,1 3 4\nnew,1 2 4\n"
+  result =
+    retune("a,2,\nhub,1,\nb,2,\nx,4,\nnew,,", "--channels 4 --cell-bars bars", survey, barred)
+  expect result.stdout.starts_with("1. Retune hub from channel 1 to 3 (temporarily)\n")
+  expect result.stdout.contains("6. Switch on new cell new on channel 3\n\nNo radio has to be")
+}
