@@ -252,3 +252,42 @@ test "a row of a thousand radios that trade two channels has no needless outage"
   expect safety.is_safe(row, steps)
   expect were_off.all(cell => row.rivals[cell].any(rival => not were_off.has(rival.cell)))
 }
+
+// Whether the steps have a safe order once one more radio has a wait, wherever that comes.
+fn is_one_more_wait_enough(site: Site, steps: [Step]) -> Bool {
+  for Step { cell, .. } in steps {
+    if steps.count(step => step.cell == cell) > 1 { continue }
+    for channel in 1..=site.channel_count {
+      if is_barred(site, cell, channel) { continue }
+      if has_safe_order(site, [tune(cell, channel)] + steps) { return true }
+    }
+  }
+
+  false
+}
+
+test "no radio is switched off if one wait would do, before or after the other steps" {
+  set_time_limit(120s)
+  var rng = random.new(30), outages = 0, beside_waits = 0
+  for round in 0..12_000 {
+    var (site, target) = random_change(edit rng, rng.between(4, 8), rng.between(3, 6))
+    if round % 2 == 1 { site = with_spares_barred(edit rng, site, target) }
+    steps = working_order(site, target)
+    expect safety.is_safe(site, steps) and final_channels(site, steps) == target
+    if switched_off(steps).is_empty() { continue }
+
+    // The wait may take the place of every detour, or of any one outage.
+    expect not is_one_more_wait_enough(
+      site,
+      steps.filter(step => step.channel == target[step.cell]),
+    )
+    for at, step in steps {
+      if step.channel is not none { continue }
+      expect not is_one_more_wait_enough(site, steps[..at] + steps[at + 1..])
+      outages += 1
+      if disruption.measure(site, steps).retuned_twice > 0 { beside_waits += 1 }
+    }
+  }
+
+  expect outages > 2_000 and beside_waits > 200
+}
