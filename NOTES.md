@@ -33,6 +33,8 @@
 - Each ring is broken by one radio of its own, even if two that stepped aside would save an outage.
   Where rings overlap, switching off other radios might take fewer. Plans are compared as they're
   put in order by these rules.
+- The rule about one wait applies to each group of linked radios by itself. A group's last outage
+  also gives way to one more wait, if that works beside the waits and outages that it has.
 - Live radios that already clash are retuned too. Such a clash lasts until the step that mends it.
 - A map from the old module that differs from the survey's is refused, even a more cautious one.
 - New cells are switched on last.

@@ -63,6 +63,12 @@ Do the steps one at a time. Where radios wait for each other in a ring, one of t
 channel for a while, or is switched off if none of them has one. A channel is spare if it's clear,
 isn't barred for that radio, and waiting there would make no new ring.
 
+No radio is switched off if another order of the same steps would let it be retuned just once. None
+is switched off either if one radio's wait on a clear, allowed channel lets all the rest move, before
+or after other retunings. Both hold whenever up to 1,000 radios move. In a larger plan, they hold for
+each group of up to 1,000 that move and are linked by interfering with each other. A larger group may
+have needless outages.
+
 A live radio on a channel that's barred for it is retuned, even with no new cells. There's no plan if
 it's locked, or if a cell has every channel barred. With either option for bars, the table ends with
 "Cells left on a barred channel". The old module knows nothing of bars, so its other figures are as

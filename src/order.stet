@@ -69,7 +69,7 @@ fn Work.move_all(edit self, movers: [Size]) {
     }
   }
 
-  @steps = outages.save(@site, @target, replace(edit @steps, []))
+  @steps = outages.save(@site, @bars, @target, replace(edit @steps, []))
 }
 
 fn Work.waits_for(self, cell: Size, rival: Rival) -> Bool {

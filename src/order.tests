@@ -117,7 +117,7 @@ fn is_one_wait_enough(site: Site, start: [Channel?], target: [Channel?]) -> Bool
 test "no radio is switched off when one wait on a clear channel would let all the rest move" {
   has_bars = each(false, true)
   var rng = random.new(9), outages = 0
-  for _ in 0..400 {
+  for _ in 0..600 {
     var site = random_site(edit rng, 6, rng.between(3, 5))
     if has_bars { site = with_random_bars(edit rng, site) }
     for target in all_plans(site) {
@@ -274,19 +274,14 @@ test "no radio is switched off if one wait would do, before or after the other s
     if round % 2 == 1 { site = with_spares_barred(edit rng, site, target) }
     steps = working_order(site, target)
     expect safety.is_safe(site, steps) and final_channels(site, steps) == target
-    if switched_off(steps).is_empty() { continue }
+    last = steps.find_last_where(step => step.channel is none) else continue
 
-    // The wait may take the place of every detour, or of any one outage.
-    expect not is_one_more_wait_enough(
-      site,
-      steps.filter(step => step.channel == target[step.cell]),
-    )
-    for at, step in steps {
-      if step.channel is not none { continue }
-      expect not is_one_more_wait_enough(site, steps[..at] + steps[at + 1..])
-      outages += 1
-      if disruption.measure(site, steps).retuned_twice > 0 { beside_waits += 1 }
-    }
+    // The wait may take the place of every detour, or of just the last outage.
+    straight = steps.filter(step => step.channel == target[step.cell])
+    expect not is_one_more_wait_enough(site, straight)
+    expect not is_one_more_wait_enough(site, steps[..last] + steps[last + 1..])
+    outages += 1
+    if disruption.measure(site, steps).retuned_twice > 0 { beside_waits += 1 }
   }
 
   expect outages > 2_000 and beside_waits > 200

@@ -95,7 +95,7 @@ pub fn Schedule.set_route(edit self, radio: Size, route: Route) {
 // Swaps turns until there's no ring. If no turns would do, it returns false and leaves them as they
 // were. It only looks for rings through the radios that have been `changed`.
 pub fn Schedule.resolve(edit self, changed: [Size]) -> Bool {
-  @resolve_at(changed.map(radio => leaving(radio)) + changed.map(radio => arriving(radio)))
+  @resolve_at(changed.flat_map(radio => [leaving(radio), arriving(radio)]))
 }
 
 fn Schedule.resolve_at(edit self, suspects: [Event]) -> Bool {
@@ -137,12 +137,31 @@ fn Schedule.swap(edit self, turns: Turns) {
   @needs[leaving(turns.first)].push(arriving(turns.second))
 }
 
-// A shortest ring, as each of its events with the one that it needs.
-fn Schedule.ring_through(self, start: Event, may_use_turns: Bool) -> List<(Event, Event)>? {
+// The radios of a ring through one of these, if there's a ring that no swap of turns can undo.
+pub fn Schedule.firm_ring(self, radios: [Size]) -> List<Size>? {
+  for radio in radios {
+    ring = @ring_through(leaving(radio), may_use_turns: false)
+      else @ring_through(arriving(radio), may_use_turns: false)
+      else continue
+    return Set.of(ring.map(((event, _)) => radio_of(event))).keys()
+  }
+
+  none
+}
+
+// The cells that have to arrive before this radio does, whatever the turns.
+pub fn Schedule.cells_ahead_of(self, radio: Size) -> Set<Size> {
+  earlier = @trace_back(arriving(radio), may_use_turns: false).keys()
+  arrivals = earlier.filter(event => event == arriving(radio_of(event)))
+  Set.of(arrivals.map(event => @radios[radio_of(event)].cell))
+}
+
+// The events that have to come before `start`, each with one that needs it. It goes from the
+// nearest outward, and stops if it comes back to `start`.
+fn Schedule.trace_back(self, start: Event, may_use_turns: Bool) -> Map<Event, Event> {
   var needed_by = Map<Event, Event>(), queue = Deque<Event>()
   queue.push_back(start)
-  while not needed_by.has(start) {
-    event = try queue.pop_front()
+  while not needed_by.has(start) and queue.pop_front() is some(event) {
     for need in @needs[event] {
       if needed_by.has(need) { continue }
       if not may_use_turns and @open_turns(event, need) is not none { continue }
@@ -150,6 +169,14 @@ fn Schedule.ring_through(self, start: Event, may_use_turns: Bool) -> List<(Event
       queue.push_back(need)
     }
   }
+
+  needed_by
+}
+
+// A shortest ring, as each of its events with the one that it needs.
+fn Schedule.ring_through(self, start: Event, may_use_turns: Bool) -> List<(Event, Event)>? {
+  needed_by = @trace_back(start, may_use_turns)
+  if not needed_by.has(start) { return none }
 
   var ring = List<(Event, Event)>(), earlier = start
   loop {
