@@ -197,7 +197,7 @@ def back_out(printed, cells, start, locked, spots, gaps, band, bars=None):
     return set(staying)
 
 
-def retune(cells, start, locked, spots, band, samples=1, bars=None, options=()):
+def retune(cells, start, locked, spots, band, samples=1, bars=None, options=(), seconds=60):
     """Each reading is the strongest of its `samples`."""
     with open("cells.csv", "w") as file:
         print("cell,channel,locked", file=file)
@@ -217,7 +217,7 @@ def retune(cells, start, locked, spots, band, samples=1, bars=None, options=()):
             for cell, span in bars.by_cell.items():
                 print(f"{cell},{span[0]}-{span[-1]}", file=file)
         command += ["--bar", f"{bars.for_all[0]}-{bars.for_all[-1]}", "--cell-bars", "bars.csv"]
-    return subprocess.run(command, check=True, stdout=subprocess.PIPE, text=True, timeout=60).stdout
+    return subprocess.run(command, check=True, stdout=subprocess.PIPE, text=True, timeout=seconds).stdout
 
 
 def draw_factory(rng, side, band):
