@@ -83,6 +83,10 @@ them one by one, and says that a smaller plan may exist. A made-up factory of 10
 them new, took 4 seconds and needed 655 retunings. Clearing a channel that 9,700 of its radios were
 on took 7 seconds. A band with almost no room takes longer.
 
+Live radios that already clash are retuned too. Where hundreds do, those with the fewest clashes keep
+their channels. After a new survey with 3 dB of noise, 10,000 cells took 4 seconds for 2,098
+retunings, and 100,000 took 12 seconds for 21,167.
+
 If n cells are heard at one spot strongly enough to need a gap of g, and the band has fewer than
 (n - 1) × g + 1 channels, it says that there's no plan, at any size and effort. So it does if the
 channels that `--bar` leaves can't hold them that far apart. In an open hall with just enough room,

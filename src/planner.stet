@@ -1,5 +1,6 @@
 // Chooses the final plan and its steps. The searches only propose, and safety.is_safe decides.
 import ./board { Board }
+import ./clashes
 import ./crowds
 import ./disruption
 import ./jostle
@@ -117,6 +118,9 @@ fn locked_clash(site: Site) -> Pair? {
   })
 }
 
+// With up to this many radios lifted for a clash, there's time to search around each in full.
+const few_clashes = 200
+
 // Returns a full board, and the fewest retunings that any could have.
 fn search(site: Site, old_plan: [Channel?], effort: Effort) -> (Board, Int) {
   claim if succeeds { needs_at_least(site, result.1) }
@@ -127,7 +131,7 @@ fn search(site: Site, old_plan: [Channel?], effort: Effort) -> (Board, Int) {
   if locked_clash(site) is some(pair) { fail NoPlan.locked_clash(pair) }
 
   var board = Board.new(site)
-  lifted = board.send_home(site.cells_where(cell => not site.cells[cell].is_locked))
+  var lifted = board.send_home(site.cells_where(cell => not site.cells[cell].is_locked))
   if crowds.one_too_many(site) is some(cell) {
     // Name the first cell that doesn't fit, as below, if a short search finds it.
     share = usual_effort.overall / (lifted.size + 1)
@@ -143,6 +147,9 @@ fn search(site: Site, old_plan: [Channel?], effort: Effort) -> (Board, Int) {
     }
     :needs_at_least(count) => count
   }
+
+  clashing = lifted.count(cell => not board.is_new(cell) and not board.has_to_move(cell))
+  if clashing > few_clashes { (board, lifted) = keep_most_at_home(site) }
 
   left = fit_one_by_one(edit board, lifted, effort.local)
   before_jostling = copy board
@@ -170,16 +177,33 @@ fn search(site: Site, old_plan: [Channel?], effort: Effort) -> (Board, Int) {
     fail NoPlan.gave_up
   }
 
-  // Clearing a channel retunes radios all over the site. Every group is then full and slow to
-  // search.
+  // Clearing a channel or mending many clashes retunes radios all over the site. Every group is
+  // then full and slow to search.
   forced = lifted.count(cell => board.has_to_move(cell))
-  if forced > 0 {
+  if forced > 0 or clashing > few_clashes {
     search_count = trim.group_sizes.size * (board.retuned - forced) + 1
-    trim_effort = min(trim_effort, 5 * effort.overall / search_count)
+
+    // If no radio had to make room for those that were lifted, there's little left to save.
+    had_room =
+      clashing > few_clashes and board.retuned <= lifted.count(cell => not board.is_new(cell))
+    trim_effort = min(trim_effort, (if had_room { 1 } else { 5 }) * effort.overall / search_count)
   }
 
   trim.trim(edit board, trim_effort)
   (board, fewest_possible)
+}
+
+// Starts again, with a better choice of which radios to lift than the order of the list gives.
+fn keep_most_at_home(site: Site) -> (Board, List<Size>) {
+  claim identical(result.0.site, site) and result.0.has_locks_at_home()
+  claim result.0.are_lifted(result.1)
+  claim every cell in result.1 { not site.cells[cell].is_locked }
+
+  stays = clashes.radios_that_stay(site)
+  var board = Board.new(site)
+  _ = board.send_home(site.cells_where(cell => not site.cells[cell].is_locked and stays[cell]))
+  lifted = site.cells_where(cell => not site.cells[cell].is_locked and board.channels[cell] is none)
+  (board, lifted)
 }
 
 // Searching for many cells at once multiplies their choices, while this only adds them. A later

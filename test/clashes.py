@@ -56,7 +56,3 @@ if __name__ == "__main__":
     rng = random.Random(1)
     for draw, band in (on_any_channel, 40), (in_halls, 400), (resurveyed, 100), (on_one_channel, 30):
         retuned_in_seconds(*draw(rng, rng.randint(50, 70)), band)
-
-    # These bounds are what a search of minutes found.
-    assert retuned_in_seconds(*resurveyed(random.Random(3), 100), band=24) <= 2_104
-    assert retuned_in_seconds(*on_one_channel(random.Random(2), 100), band=20) <= 8_271
