@@ -1,0 +1,27 @@
+#!/usr/bin/env python3
+"""Runs the built program on large sites that need no retuning, but that the old module would redo."""
+import random
+
+import factory
+
+
+def patterned(rng, side, reach):
+    """The cells repeat a square of channels, and are listed in any order. One is new."""
+    grid = [(x, y) for x in range(side) for y in range(side)]
+    rng.shuffle(grid)
+    start = {f"c{x}-{y}": 1 + x % reach * reach + y % reach for x, y in grid if x + y}
+    spots = [
+        {f"c{a}-{b}": -75 for a in range(x, min(x + reach, side)) for b in range(y, min(y + reach, side))}
+        for x, y in grid
+    ]
+    return [f"c{x}-{y}" for x, y in grid], start, spots
+
+
+def retunes_none_in_seconds(cells, start, spots, band):
+    printed = factory.retune(cells, start, set(), spots, band, seconds=45)
+    assert printed.startswith("1. Switch on new cell c0-0 on channel 1\n\n"), printed
+    return printed
+
+
+if __name__ == "__main__":
+    retunes_none_in_seconds(*patterned(random.Random(1), 316, reach=4), band=20)
