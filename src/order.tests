@@ -1,7 +1,7 @@
 import graph
 import random
 import ./disruption
-import ./legacy { Gap }
+import ./legacy { Gap, Legacy }
 import ./safety
 import ./samples {
   all_plans, is_barred, live, new_cell, off, random_change, random_site, site_of, tune, with_bars,
@@ -285,4 +285,29 @@ test "no radio is switched off if one wait would do, before or after the other s
   }
 
   expect outages > 2_000 and beside_waits > 200
+}
+
+// The radios repeat a square of 16 channels, and the old module hands out others in any order.
+test "the old module's plan is reached safely when thousands of radios are in one tangle" {
+  set_time_limit(60s)
+  side = 70
+  var rng = random.new(32), places = List.filled_by(side * side, at => (at / side, at % side))
+  rng.shuffle(edit places)
+  var pairs = List<(Size, Size, Gap)>()
+  for cell, (x, y) in places {
+    for earlier, (a, b) in places[..cell] {
+      if (x - a).abs() < 4 and (y - b).abs() < 4 { pairs.push((earlier, cell, 1)) }
+    }
+  }
+
+  site = site_of(each(16, 21), places.map(((x, y)) => live(1 + x % 4 * 4 + y % 4)), pairs)
+  target = Legacy.list_order_channels(site.cells.size, site.pairs, site.channel_count)
+    .map(channel => Channel.of(channel))
+  var channels = site.channels()
+  for Step { cell, channel } in old_module_order(site, target) {
+    if channel is some(used) { expect site.is_clear(cell, used, channels) }
+    channels[cell] = channel
+  }
+
+  expect channels == target
 }

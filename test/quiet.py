@@ -17,6 +17,13 @@ def patterned(rng, side, reach):
     return [f"c{x}-{y}" for x, y in grid], start, spots
 
 
+def shifted(rng, side, reach):
+    """The list goes row by row, so the old module finds the same pattern, but moved along."""
+    _, start, spots = patterned(rng, side, reach)
+    xs, ys = ([*range(by, side), *range(by)] for by in (1, 2))
+    return [f"c{x}-{y}" for x in xs for y in ys], start, spots
+
+
 def retunes_none_in_seconds(cells, start, spots, band):
     printed = factory.retune(cells, start, set(), spots, band, seconds=45)
     assert printed.startswith("1. Switch on new cell c0-0 on channel 1\n\n"), printed
@@ -25,3 +32,16 @@ def retunes_none_in_seconds(cells, start, spots, band):
 
 if __name__ == "__main__":
     retunes_none_in_seconds(*patterned(random.Random(1), 316, reach=4), band=20)
+
+    # A floor of each kind, in a band with little room or none.
+    rng = random.Random(2)
+    retunes_none_in_seconds(*patterned(rng, 100, reach=8), band=77)
+    retunes_none_in_seconds(*shifted(rng, 300, reach=4), band=17)
+
+    # The old module's figures still have to fit its plan.
+    for draw in patterned, shifted:
+        reach = rng.randint(3, 5)
+        cells, start, spots = draw(rng, 60, reach)
+        band = reach * reach + rng.randint(0, 6)
+        printed = retunes_none_in_seconds(cells, start, spots, band)
+        factory.carry_out(printed, cells, start, set(), factory.required_gaps(spots), band)
