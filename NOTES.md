@@ -35,6 +35,8 @@
   put in order by these rules.
 - The rule about one wait applies to each group of linked radios by itself. A group's last outage
   also gives way to one more wait, if that works beside the waits and outages that it has.
+- Where over 1,000 linked radios move, a channel doesn't count as spare if it would take too long to
+  see that waiting there makes no new ring. That can add an outage, in either column of the table.
 - Live radios that already clash are retuned too. Such a clash lasts until the step that mends it.
 - A map from the old module that differs from the survey's is refused, even a more cautious one.
 - New cells are switched on last.

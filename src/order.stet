@@ -79,7 +79,7 @@ fn Work.waits_for(self, cell: Size, rival: Rival) -> Bool {
 // The radios that this one is keeping from their targets.
 fn Work.held_up_by(self, cell: Size) -> List<Size> {
   @site.rivals[cell]
-    .filter(rival => @blockers.has(rival.cell) and @waits_for(rival.cell, Rival { ..rival, cell }))
+    .filter(rival => @waits_for(rival.cell, Rival { ..rival, cell }) and @blockers.has(rival.cell))
     .map(rival => rival.cell)
 }
 
@@ -121,19 +121,43 @@ fn Work.ring_ahead_of(self, start: Size) -> List<Size> {
   copy visited[(visited.find(cell) else panic("the path came back to this radio"))..]
 }
 
-// Whether `start` has to wait for `goal` to move, directly or through other radios.
-fn Work.is_behind(self, start: Size, goal: Size) -> Bool {
-  var seen = Set.of([start]), queue = Deque<Size>()
-  queue.push_back(start)
-  while queue.pop_front() is some(cell) {
-    for rival in @site.rivals[cell] {
-      if not @waits_for(cell, rival) { continue }
-      if rival.cell == goal { return true }
-      if seen.add(rival.cell) { queue.push_back(rival.cell) }
+// The radios that are keeping this one from its target.
+fn Work.blockers_of(self, cell: Size) -> List<Size> {
+  @site.rivals[cell].filter(rival => @waits_for(cell, rival)).map(rival => rival.cell)
+}
+
+// The radios that a search along the waits has come to, nearest first.
+type Reach { cells: List<Size>, seen: Set<Size>, followed: Size = 0 }
+
+fn Reach.new(start: Size) -> Reach { Reach { cells: [start], seen: Set.of([start]) } }
+fn Reach.is_complete(self) -> Bool { @followed == @cells.size }
+
+// Follows the waits of one more radio, and returns the radios at their other ends.
+fn Reach.extend(edit self, neighbors_of: fn(Size) -> List<Size>) -> List<Size> {
+  found = neighbors_of(@cells[@followed])
+  @followed += 1
+  for cell in found {
+    if @seen.add(cell) { @cells.push(cell) }
+  }
+
+  found
+}
+
+// Whether the radio that `ahead` starts from may have to wait for `goal`, directly or through
+// others. The waits can run right across a site, so it searches from both ends, and stops as soon
+// as either runs out. If both are large it says yes, which can only cost a spare channel.
+fn Work.may_be_behind(self, edit ahead: Reach, goal: Size) -> Bool {
+  var behind = Reach.new(goal), have_met = ahead.seen.has(goal)
+  while not have_met and ahead.cells.size + behind.cells.size <= outages.max_group_size {
+    if ahead.is_complete() or behind.is_complete() { return false }
+    have_met = if ahead.cells.size <= behind.cells.size {
+      ahead.extend(cell => @blockers_of(cell)).any(cell => behind.seen.has(cell))
+    } else {
+      behind.extend(cell => @held_up_by(cell)).any(cell => ahead.seen.has(cell))
     }
   }
 
-  false
+  true
 }
 
 // Moves one radio of the ring to a spare channel, or switches one off if none of them has any. The
@@ -147,7 +171,8 @@ fn Work.break_ring(edit self, ring: [Size]) {
   // Failing that, it may hold up those that it doesn't wait for. That closes no new ring, so no
   // radio has to step aside twice.
   for cell in candidates {
-    if @spare_channel(cell, other => not @is_behind(cell, other)) is some(channel) {
+    var ahead = Reach.new(cell)
+    if @spare_channel(cell, other => not @may_be_behind(edit ahead, other)) is some(channel) {
       return @take_step(cell, channel)
     }
   }
@@ -163,7 +188,7 @@ fn Work.spare_channel(self, cell: Size, may_hold_up: fn(Size) -> Bool) -> Channe
     tried = channel
     if not @site.is_clear(cell, channel, @live) { continue }
     is_wanted = @site.rivals[cell].any(rival => {
-      @blockers.has(rival.cell) and rival.blocks(channel, @target) and not may_hold_up(rival.cell)
+      rival.blocks(channel, @target) and @blockers.has(rival.cell) and not may_hold_up(rival.cell)
     })
 
     if not is_wanted { return channel }

@@ -9,7 +9,7 @@ import ./schedule { Schedule }
 import ./site { Channel, Rival, Site }
 
 // A larger group keeps its steps, since the work grows faster than the group does.
-const max_group_size = 1_000
+pub const max_group_size = 1_000
 
 type Change {
   site: read Site,
