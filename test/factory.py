@@ -261,6 +261,15 @@ def try_clearing(side, band, seed):
     return ours.retuned / (len(forced) + len(cells) - len(start))
 
 
+def try_tight_floor(seed):
+    """A floor with so little room that every search is cut short, and radios are switched off."""
+    rng = random.Random(seed)
+    band = rng.choice([8, 9])
+    cells, start, locked, spots, gaps = draw_factory(rng, rng.choice([9, 12, 16, 24]), band)
+    ours, _ = carry_out(retune(cells, start, locked, spots, band), cells, start, locked, gaps, band)
+    return ours.retuned, ours.off
+
+
 def try_trades(cramped, roomy):
     """Makes halls in which a and b have to trade channels 1 and 2, in the old plan too.
 
@@ -329,6 +338,11 @@ if __name__ == "__main__":
     try_copies(25_000)
     try_hall(200)
     try_probe(samples=24 * 60 * 60)
+
+    # With no look back for needless outages, these got 80 retunings with 15 outages, and 142 with 22.
+    assert try_tight_floor(seed=101) < (80, 15)
+    assert try_tight_floor(seed=324) < (142, 22)
+
     assert try_factory(side=7, band=8, seed=1) <= 2
     assert try_factory(side=30, band=9, seed=2) <= 2
     assert try_factory(side=100, band=11, seed=3) <= 1.25
