@@ -29,6 +29,7 @@ fn order_under(bars: Bars, site: Site, target: [Channel?]) -> List<Step> {
   var work = Work { site, bars, target, live: site.channels() }
   changed = site.cells_where(cell => target[cell] != work.live[cell])
   work.move_all(changed.filter(cell => site.cells[cell].channel is not none))
+  work.save_outages()
 
   // New cells come last, when nothing is in their way.
   for cell in changed {
@@ -38,6 +39,9 @@ fn order_under(bars: Bars, site: Site, target: [Channel?]) -> List<Step> {
   work.steps
 }
 
+// A draft has its rings broken, but may still have needless outages.
+pub type Stage = draft | final
+
 // The steps that `working_order` gives just these radios, in a time that doesn't grow with the
 // site. A mover's rivals that also move have to be among them. `live` is room to work in, and holds
 // `site.channels()` before and after.
@@ -46,9 +50,11 @@ pub fn steps_of(
   target: [Channel?],
   movers: [Size],
   edit live: List<Channel?>,
+  stage: Stage = :final,
 ) -> List<Step> {
   var work = Work { site, bars: site.bars, target, live: replace(edit live, []) }
   work.move_all(movers.sorted())
+  if stage is :final { work.save_outages() }
   live = take work.live
   for cell in movers { live[cell] = site.cells[cell].channel }
   work.steps
@@ -68,7 +74,9 @@ fn Work.move_all(edit self, movers: [Size]) {
       @move_ready_radios()
     }
   }
+}
 
+fn Work.save_outages(edit self) {
   @steps = outages.save(@site, @bars, @target, replace(edit @steps, []))
 }
 

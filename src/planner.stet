@@ -70,7 +70,13 @@ pub fn plan(site: Site, old_plan: [Channel?], effort: Effort) -> Plan {
   slide.untangle(edit slid)
   if rank(slid) < rank(board) { board = slid }
 
-  soften.soften(edit board, effort.overall)
+  // Searching around an outage often finds a smaller plan too. Drafts are searched first, so that
+  // an outage that reordering would save doesn't cost that chance.
+  var drafted = copy board
+  soften.soften(edit drafted, effort.overall, :draft)
+  if rank(drafted) <= rank(board) { board = drafted }
+  soften.soften(edit board, effort.overall / 4)
+
   steps = order.working_order(site, board.channels)
   if not safety.is_safe(site, steps) { panic("the planner's own steps failed the safety check") }
 

@@ -6,7 +6,7 @@
 // no smallest plan is missed.
 import ./board { Board, Offer }
 import ./legacy { widest_gap }
-import ./order
+import ./order { Stage }
 import ./outward { Lifted, displace, max_depth, next_in_line, put_back }
 import ./site { Channel, Rival }
 
@@ -18,6 +18,7 @@ type Detours = Map<Size, Detour>
 type Best { channels: List<Channel?>, retuned: Int, detours: Detours = Map() }
 
 type Search {
+  stage: Stage,       // How far each plan's steps are taken before they're counted.
   offer_count: Size,  // How many of a cell's allowed channels are worth trying.
   homes: List<Channel?>,
   best: Best,
@@ -33,10 +34,10 @@ spec fn Search.is_for(self, board: Board) -> Bool { @is_pinned.size == board.cha
 const group_sizes = [2, 4, 8, 16, Int.max_value()]
 
 // `effort` is for all of the searches together.
-pub fn soften(edit board: Board, effort: Int) {
+pub fn soften(edit board: Board, effort: Int, stage: Stage = :final) {
   claim identical(board.site, old board.site) and board.retuned <= old board.retuned
 
-  var search = Search.new(board), effort_left = effort
+  var search = Search.new(board, stage), effort_left = effort
   for round, size in group_sizes {
     invariant search.is_for(board) and search.best.retuned == board.retuned <= old board.retuned
 
@@ -54,7 +55,7 @@ pub fn soften(edit board: Board, effort: Int) {
   }
 }
 
-fn Search.new(board: Board) -> Search {
+fn Search.new(board: Board, stage: Stage) -> Search {
   claim result.is_for(board) and result.best.retuned == board.retuned
 
   most_rivals = board.site.rivals.map(rivals => rivals.size).max() else 0
@@ -63,6 +64,7 @@ fn Search.new(board: Board) -> Search {
   // may leave it just one channel to wait on, so then it has to be clear of that too.
   moments = if board.site.bars.by_cell.any(own => not own.spans.is_empty()) { 3 } else { 2 }
   var search = Search {
+    stage,
     offer_count: min(board.site.channel_count, moments * most_rivals * (2 * widest_gap - 1) + 1),
     homes: board.site.channels(),
     best: Best { channels: board.channels, retuned: board.retuned },
@@ -242,7 +244,7 @@ fn Search.linked_to_changes(edit self, board: Board) -> List<Size> {
 fn Search.rehearse(edit self, board: Board, movers: [Size]) -> Detours {
   @effort -= 50 + movers.sum(cell => 2 * work_of_visit(board, cell))
   var detours = Detours()
-  for step in order.steps_of(board.site, board.channels, movers, edit @homes) {
+  for step in order.steps_of(board.site, board.channels, movers, edit @homes, @stage) {
     if step.channel == board.channels[step.cell] { continue }
     detours[step.cell] = if step.channel is none { :outage } else { :second_retuning }
   }
