@@ -24,6 +24,14 @@ def shifted(rng, side, reach):
     return [f"c{x}-{y}" for x in xs for y in ys], start, spots
 
 
+def hall(rng, count):
+    """The cells all hear each other, and fill the band. The old module puts them one channel lower."""
+    cells = [f"c0-{at}" for at in range(count)]
+    start = {cell: 2 + 3 * at for at, cell in enumerate(cells) if at}
+    rng.shuffle(cells)
+    return cells, start, [dict.fromkeys(cells, -55)]
+
+
 def retunes_none_in_seconds(cells, start, spots, band):
     printed = factory.retune(cells, start, set(), spots, band, seconds=45)
     assert printed.startswith("1. Switch on new cell c0-0 on channel 1\n\n"), printed
@@ -37,6 +45,7 @@ if __name__ == "__main__":
     rng = random.Random(2)
     retunes_none_in_seconds(*patterned(rng, 100, reach=8), band=77)
     retunes_none_in_seconds(*shifted(rng, 300, reach=4), band=17)
+    retunes_none_in_seconds(*hall(rng, 1_000), band=3_000)
 
     # The old module's figures still have to fit its plan.
     for draw in patterned, shifted:
