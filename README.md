@@ -86,7 +86,7 @@ on took 7 seconds. A band with almost no room takes longer.
 Live radios that already clash are retuned too. Where hundreds do, those with the fewest clashes keep
 their channels. After a new survey with 3 dB of noise, 10,000 cells took 4 seconds for 2,098
 retunings, and 100,000 took 12 seconds for 21,167. With nothing to retune, 100,000 cells or a dense
-floor of 10,000 took up to 7 seconds, partly to put the old module's plan in order for the table.
+floor of 10,000 took up to 8 seconds, partly to put the old module's plan in order for the table.
 
 If n cells are heard at one spot strongly enough to need a gap of g, and the band has fewer than
 (n - 1) × g + 1 channels, it says that there's no plan, at any size and effort. So it does if the

@@ -19,7 +19,7 @@ spec fn are_in_order(spans: [Span]) -> Bool {
 }
 
 // The spans may overlap, in any order.
-fn ChannelSet.of(listed: [Span]) -> ChannelSet {
+pub fn ChannelSet.of(listed: [Span]) -> ChannelSet {
   claim every channel: Int { is_among(channel, result.spans) == is_among(channel, listed) }
 
   sorted = listed.sorted_by(span => span.first)

@@ -1,5 +1,5 @@
 // Puts the changes from a site's channels to a target plan in an order that creates no clash.
-import ./bars { Bars }
+import ./bars { Bars, ChannelSet, Span }
 import ./outages
 import ./safety { Step }
 import ./site { Channel, Rival, Site }
@@ -177,12 +177,14 @@ fn Work.break_ring(edit self, ring: [Size]) {
   }
 
   // Failing that, it may hold up those that it doesn't wait for. That closes no new ring, so no
-  // radio has to step aside twice.
+  // radio has to step aside twice. All of the ring's radios wait for the same others.
+  var ahead = Reach.new(ring[0]), is_waited_for = Map<Size, Bool>()
   for cell in candidates {
-    var ahead = Reach.new(cell)
-    if @spare_channel(cell, other => not @may_be_behind(edit ahead, other)) is some(channel) {
-      return @take_step(cell, channel)
-    }
+    spare = @spare_channel(cell, other => {
+      not is_waited_for.get_or_insert_by(other, () => @may_be_behind(edit ahead, other))
+    })
+
+    if spare is some(channel) { return @take_step(cell, channel) }
   }
 
   @take_step(candidates[0], none)
@@ -191,10 +193,19 @@ fn Work.break_ring(edit self, ring: [Size]) {
 // A channel that's allowed and clear now, and where the radio only holds up rivals that it may. New
 // cells don't count, since they come on after it has left.
 fn Work.spare_channel(self, cell: Size, may_hold_up: fn(Size) -> Bool) -> Channel? {
+  taken = ChannelSet.of(@site.rivals[cell].filter_map(rival => {
+    theirs = try @live[rival.cell]
+    Span { first: max(1, theirs - rival.gap + 1), last: theirs.saturating_add(rival.gap - 1) }
+  }))
+
   var tried = 0
   while @bars.next_above(cell, tried, @site.channel_count) is some(channel) {
     tried = channel
-    if not @site.is_clear(cell, channel, @live) { continue }
+    if taken.span_at(channel) is some(span) {
+      tried = span.last
+      continue
+    }
+
     is_wanted = @site.rivals[cell].any(rival => {
       rival.blocks(channel, @target) and @blockers.has(rival.cell) and not may_hold_up(rival.cell)
     })
