@@ -1,11 +1,10 @@
-import graph
 import random
 import ./disruption
 import ./legacy { Gap, Legacy }
 import ./safety
 import ./samples {
-  all_plans, is_barred, live, new_cell, off, random_change, random_site, site_of, tune, with_bars,
-  with_random_bars,
+  all_plans, has_safe_order, is_barred, live, new_cell, off, random_change, random_site, site_of,
+  tune, with_bars, with_random_bars,
 }
 
 test "a chain is worked from its far end, and the new cell comes last" {
@@ -179,35 +178,6 @@ test "a row of five radios that trade two channels has two outages, however it's
     expect safety.is_safe(site, steps) and switched_off(steps).size == 2
     rng.shuffle(edit row)
   }
-}
-
-// Tries every order that keeps each radio's own steps in theirs. A state has a bit for each step
-// that's done.
-fn has_safe_order(site: Site, steps: [Step]) -> Bool {
-  all_done = (u64(1) << steps.size) - 1
-  found = graph.first_reachable(
-    [u64(0)],
-    done => done == all_done,
-    done => {
-      var channels = site.channels(), next = List<u64>(), is_pending = Set<Size>()
-      for at, step in steps {
-        if (done >> at) % 2 == 1 { channels[step.cell] = step.channel }
-      }
-
-      for at, step in steps {
-        if (done >> at) % 2 == 1 or not is_pending.add(step.cell) { continue }
-        if step.channel is some(channel) and not site.is_clear(step.cell, channel, channels) {
-          continue
-        }
-
-        next.push(done | (u64(1) << at))
-      }
-
-      next
-    },
-  )
-
-  found is not none
 }
 
 test "no radio is switched off if another order of the steps would keep it on" {

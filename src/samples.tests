@@ -1,4 +1,5 @@
 // Sites for the tests to share.
+import graph
 import random
 import ./bars { Bars, Span }
 import ./legacy { Gap, Pair }
@@ -114,4 +115,33 @@ pub fn random_change(
   }
 
   (site_of(channel_count, homes.map(home => live(home)), pairs), targets.map(to => some(to)))
+}
+
+// Tries every order that keeps each radio's own steps in theirs. A state has a bit for each step
+// that's done.
+pub fn has_safe_order(site: Site, steps: [Step]) -> Bool {
+  all_done = (u64(1) << steps.size) - 1
+  found = graph.first_reachable(
+    [u64(0)],
+    done => done == all_done,
+    done => {
+      var channels = site.channels(), next = List<u64>(), is_pending = Set<Size>()
+      for at, step in steps {
+        if (done >> at) % 2 == 1 { channels[step.cell] = step.channel }
+      }
+
+      for at, step in steps {
+        if (done >> at) % 2 == 1 or not is_pending.add(step.cell) { continue }
+        if step.channel is some(channel) and not site.is_clear(step.cell, channel, channels) {
+          continue
+        }
+
+        next.push(done | (u64(1) << at))
+      }
+
+      next
+    },
+  )
+
+  found is not none
 }
