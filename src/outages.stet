@@ -4,6 +4,7 @@
 // switched off for a ring that a later outage breaks too, or because an earlier step took the
 // channel that it could have waited on.
 import ./bars { Bars }
+import ./legacy { widest_gap }
 import ./safety { Step }
 import ./schedule { Schedule }
 import ./site { Channel, Rival, Site }
@@ -126,9 +127,10 @@ fn Change.find_wait(self, edit plan: Schedule, radio: Size, stuck: [Size]) -> Bo
     ahead.has(rival.cell) or @target[rival.cell] == @site.cells[rival.cell].channel
   })
 
-  var tried = 0
-  while @bars.next_above(cell, tried, @site.channel_count) is some(channel) {
-    tried = channel
+  // Each rival is on at most three channels in all, so one of this many is clear of every step. If
+  // even that fails, a higher one would too.
+  count = 3 * (2 * widest_gap - 1) * @site.rivals[cell].size + 1
+  for channel in @bars.lowest_allowed(cell, count, @site.channel_count) {
     if settled.any(rival => rival.blocks(channel, @target)) { continue }
     plan.set_route(radio, :waiting(channel))
     if plan.resolve([radio] + stuck) { return true }
