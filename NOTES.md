@@ -1,16 +1,16 @@
 # Notes
 
 ## Open questions
-- Should the way back ever bring back a clash, or return a radio to a barred channel? The ticket for
-  `--back-out` undoes every step. But where the plan mended a clash or cleared a barred channel, that
-  would break rule 3 or 10. The rules are kept: such radios stay where the plan put them, and the
-  last line names them. So a plan that only clears a channel may have little or nothing to undo.
+- Should the way back be reordered to save an outage? Where some radios have to stay, another order
+  of the steps that are left might keep a radio on. That was so for 1 of 25,801 outages on small
+  made-up sites. Rule 14 is taken to be about the plan, and the way back keeps its order, last first.
 
 ## Rules that must always hold
 1. When the work is done, every cell is on a channel of the band, and every interfering pair is the
    required number of channels apart. So it is after backing out, except that new cells are off.
 2. A locked radio is never retuned or switched off, even for a moment.
-3. No step creates a clash between live radios, in the plan or on the way back.
+3. No step creates a clash between live radios, in the plan or on the way back. The way back doesn't
+   even bring back one that the plan mended.
 4. Every radio that's switched off is named, and comes back on. Only new cells stay off, after
    backing out.
 5. Few radios are retuned, and never more than in a usable plan from the old module.
@@ -37,7 +37,7 @@
   also gives way to one more wait, if that works beside the waits and outages that it has.
 - Where over 1,000 linked radios move, a channel doesn't count as spare if it would take too long to
   see that waiting there makes no new ring. That can add an outage, in either column of the table.
-- Live radios that already clash are retuned too. Such a clash lasts until the step that mends it.
+- A clash that was there before the work lasts until the step that mends it.
 - A map from the old module that differs from the survey's is refused, even a more cautious one.
 - New cells are switched on last.
 - If a cell is read more than once at a spot, its strongest reading counts.

@@ -31,7 +31,7 @@ The files are CSV with a header row. Other columns are ignored.
 | `--channels N` | The band is the channels from 1 to N. |
 | `--bar LIST` | Bars these channels for every cell. |
 | `--cell-bars FILE` | `cell,barred`: bars the channels in a LIST for that cell. A cell may have no row, or several. The cells file will do if it has that column. |
-| `--effort N` | Search up to N times as long, for a smaller plan or after giving up. |
+| `--effort N` | Search up to N times as long, for a smaller plan or after giving up. A higher effort can also give a worse plan, so compare the two. |
 | `--back-out` | Also print the steps that undo the plan. |
 
 A LIST is channels and inclusive ranges, separated by commas or spaces, such as `3,7-9` or `3 7-9`.
@@ -94,7 +94,8 @@ channels that `--bar` leaves can't hold them that far apart. In an open hall wit
 it slides the radios along the band to make a place. If bars defeat that, it packs the hall again
 from the bottom, which may retune more radios than it has to. Harder sites may still make it give
 up, such as a crowded floor with mixed gaps, or a hall where only the locks or `--cell-bars` leave
-no plan.
+no plan. An open hall can get an outage if its radios already clash, and a large one with a lock may
+need a higher `--effort`.
 
 | Exit code | |
 |-|-|
@@ -198,23 +199,27 @@ The C module runs in a sandbox. A plan of its own that clashes or leaves the ban
   Thousands of small sites are compared with brute force, and 150 crowded floors of 10 to 16 channels
   with a second solver, both with and without bars.
 - That a radio only waits on a spare channel or is switched off when the chosen plan has no direct
-  order, and isn't switched off when one wait on a clear, allowed channel would let all the rest
-  move.
+  order.
+- That no radio is switched off when another order of the steps would keep it on, or when one wait on
+  a clear, allowed channel would let all the rest move. Thousands of plans of up to 10 radios are
+  compared with every order of their steps, and a row of 1,000 is checked too.
 - That no plan of the same size has fewer outages, or as many and fewer second retunings, unless the
   search was cut short. Thousands of small sites are compared with brute force, and 400 crowded
   floors with the second solver, or 150 with bars. Even if the search was cut short, a usable old
   plan of the same size does no better, unless one of its radios waits on a barred channel.
 - That a spot with too many cells for the band is noticed, and that an open hall with room gets a
-  plan with no outage. Neither has to hold with `--cell-bars`. 200 halls are compared with a count,
-  and so are 160 with just enough room left by `--bar`. If only one cell is new or on a barred
-  channel, the plan has to be the smallest.
+  plan with no outage, unless its radios already clash. Neither has to hold with `--cell-bars`. 200
+  halls of up to 30 radios are compared with a count, and so are 160 with just enough room left by
+  `--bar`. If only one cell is new or on a barred channel, the plan has to be the smallest.
 - That the way back passes its check, and that it undoes every step, last first, if no radio clashed
   or was on a barred channel before the work. Otherwise, that no radios that stay could safely join
   those that return, though another choice might let more return. Thousands of small sites are
   compared with brute force, and test/factory.py carries out the printed way back.
 - That a locked radio on a barred channel, or a cell with every channel barred, is reported first.
-- Reading the files and options, including the lists of bars and which rows belong to one spot, and
-  that a survey within the limits is accepted.
+- Reading the files and options, including the lists of bars, which rows belong to one spot and which
+  names are too alike, and that a survey within the limits is accepted.
+- That large sites take seconds. test/clashes.py and slow/large_clashes.py have many radios that
+  already clash, and test/quiet.py has sites with nothing to retune.
 - The exit codes, and the wording of a refusal, with the cells that it names.
 - The comparison table, and that the old module hands out channels in list order. test/factory.py
   carries out the printed text on up to 10,000 cells, with its own map and its own list-order plan.

@@ -1,4 +1,6 @@
 # Reviews
+The five bugs below have since been fixed. The points for the owner stay as they are, except that
+overlapping rings cost fewer outages in groups of up to 1,000 radios.
 
 ## 2027-01-09, a second review, at fef1670
 Three more bugs were found, by looking where the review below didn't. Its two bugs are still open,
