@@ -5,6 +5,7 @@ import cli
 import io
 import system
 import ./bars { Bars, Span }
+import ./effort { usual_effort }
 import ./inputs
 import ./legacy { Legacy }
 import ./planner { NoPlan }
@@ -186,7 +187,7 @@ fn run(options: Options) {
   site = load_site(options)
   old_plan = Legacy.list_order_channels(site.cells.size, site.pairs, site.channel_count)
     .map(channel => Channel.of(channel))
-  plan = planner.plan(site, old_plan, planner.usual_effort.times(options.effort)) catch reason {
+  plan = planner.plan(site, old_plan, usual_effort.times(options.effort)) catch reason {
     trouble: Trouble = if reason is :gave_up { :gave_up } else { :no_plan }
     fail Failure { trouble, message: report.no_plan_text(site, reason) }
   }

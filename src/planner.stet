@@ -3,16 +3,17 @@ import ./board { Board }
 import ./clashes
 import ./crowds
 import ./disruption
+import ./effort { Effort, usual_effort }
 import ./jostle
 import ./legacy { Pair }
 import ./order
 import ./outward
 import ./pack
 import ./plans { has_no_plan, is_plan, needs_at_least, retunings }
+import ./polish
 import ./safety { Step }
 import ./site { Channel, Site }
 import ./slide
-import ./soften
 import ./trim
 
 pub data Plan {
@@ -26,20 +27,6 @@ pub type NoPlan =
   | locked_clash(Pair)
   | impossible(Size?)  // With a cell that there's no room for, if one was singled out.
   | gave_up
-
-// How long a search may take, in the unit of `Board.work_of_offers`. It's counted and not timed, so
-// that the same input always gives the same plan.
-pub data Effort {
-  overall: Int,  // For a search that runs once.
-  local: Int,    // For each of the many searches around a few cells.
-}
-
-// About a second, and a hundredth of one.
-pub const usual_effort = Effort { overall: 200_000_000, local: 2_000_000 }
-
-pub fn Effort.times(self, factor: Int) -> Effort {
-  Effort { overall: @overall * factor, local: @local * factor }
-}
 
 // `old_plan` is the old module's answer, which is built on if it's usable and nothing better is
 // found.
@@ -57,27 +44,16 @@ pub fn plan(site: Site, old_plan: [Channel?], effort: Effort) -> Plan {
       and retunings(site, safety.plan_after(site, result.steps)) <= found.0.retuned
   }
 
-  var (board, fewest_possible) = search(site, old_plan, effort)
-  slide.untangle(edit board)
+  (smallest, fewest_possible) = search(site, old_plan, effort)
   old_board = Board.of_plan(site, old_plan)
-  if old_board is some(usable) and usable.retuned == board.retuned and rank(usable) < rank(board) {
-    board = copy usable
-  }
-
-  // In a hall, the searches tend to shuffle radios that only had to slide along.
-  var slid = copy board
-  slide.redo(edit slid, effort.overall)
-  slide.untangle(edit slid)
-  if rank(slid) < rank(board) { board = slid }
-
-  // Searching around an outage often finds a smaller plan too. Drafts are searched first, so that
-  // an outage that reordering would save doesn't cost that chance.
-  var drafted = copy board
-  soften.soften(edit drafted, effort.overall, :draft)
-  if rank(drafted) <= rank(board) { board = drafted }
-  soften.soften(edit board, effort.overall / 4)
-
+  board = polish.polished(smallest, old_board, effort)
   steps = order.working_order(site, board.channels)
+  check_steps(site, steps, board, old_board)
+  Plan { steps, fewest_possible }
+}
+
+// Nothing above is proved to give safe steps, or to count them right. So each run checks that.
+fn check_steps(site: Site, steps: [Step], board: Board, old_board: Board?) {
   if not safety.is_safe(site, steps) { panic("the planner's own steps failed the safety check") }
 
   retuned = disruption.measure(site, steps).retuned
@@ -88,14 +64,6 @@ pub fn plan(site: Site, old_plan: [Channel?], effort: Effort) -> Plan {
   if old_board is some(usable) and retuned > usable.retuned {
     panic("the planner's steps retune more radios than the old module's plan")
   }
-
-  Plan { steps, fewest_possible }
-}
-
-// The better of two plans has the lower rank.
-fn rank(board: Board) -> (Int, Int, Int) {
-  counts = disruption.measure(board.site, order.working_order(board.site, board.channels))
-  (board.retuned, counts.switched_off, counts.retuned_twice)
 }
 
 // Names the first cell whose bars leave it nowhere to be.
