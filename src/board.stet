@@ -31,9 +31,27 @@ pub spec fn Board.has_locks_at_home(self) -> Bool {
   }
 }
 
+// What a search needs before it can fit these cells, and trust what it rules out.
+pub spec fn Board.is_ready_for(self, cells: [Size]) -> Bool {
+  @are_lifted(cells)
+    and @has_locks_at_home()
+    and every cell in cells { not @site.cells[cell].is_locked }
+}
+
 // Starts with only the locked radios, which mustn't clash with each other.
 pub fn Board.new(site: Site) -> Board {
   Board { site, channels: site.cells.map(cell => if cell.is_locked { cell.channel } else { none }) }
+}
+
+// Adds to the locked radios each one that `may_stay`, in the order of the list, if its home is
+// allowed and clear. Also returns the cells that are left lifted.
+pub fn Board.at_home(site: Site, may_stay: fn(Size) -> Bool) -> (Board, List<Size>) {
+  claim identical(result.0.site, site) and result.0.is_ready_for(result.1)
+
+  var board = Board.new(site)
+  _ = board.send_home(site.cells_where(cell => not site.cells[cell].is_locked and may_stay(cell)))
+  lifted = site.cells_where(cell => not site.cells[cell].is_locked and board.channels[cell] is none)
+  (board, lifted)
 }
 
 // Returns none if the plan leaves a cell out, moves a locked radio, breaks a bar or has a clash.

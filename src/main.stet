@@ -8,7 +8,7 @@ import ./bars { Bars, Span }
 import ./effort { usual_effort }
 import ./inputs
 import ./legacy { Legacy }
-import ./planner { NoPlan }
+import ./planner
 import ./plans
 import ./report
 import ./safety

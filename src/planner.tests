@@ -2,6 +2,8 @@ import random
 import ./bars { Bars, Span }
 import ./floors { any_plan_within, has_plan_within, random_floor }
 import ./halls { fewest_in_hall, random_hall, with_holes }
+import ./jostle
+import ./legacy { Pair }
 import ./samples {
   all_plans, is_barred, live, locked, new_cell, random_site, site_of, tune, with_bars,
   with_random_bars,

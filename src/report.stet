@@ -1,8 +1,9 @@
 // Words a plan for the person who will carry it out.
 import unicode
 import ./disruption { Disruption }
+import ./no_plan { NoPlan }
 import ./order
-import ./planner { NoPlan, Plan }
+import ./planner { Plan }
 import ./plans { has_no_plan, home_of, needs_at_least, retunings }
 import ./safety { Step, channel_after, plan_after }
 import ./site { Cell, Channel, Site }

@@ -3,8 +3,14 @@ import ./board { Board }
 import ./outward
 
 // Small groups come first, since they're quick to search and make the larger ones smaller.
-pub const group_sizes = [1, 3, 6, 12, 24]
+const group_sizes = [1, 3, 6, 12, 24]
 
+pub const round_count = group_sizes.size
+
+// The effort for each search, if all the rounds around this many radios have to share a budget.
+pub fn share_of(budget: Int, radio_count: Int) -> Int { budget / (round_count * radio_count + 1) }
+
+// `effort` is for each search.
 pub fn trim(edit board: Board, effort: Int) {
   for size in group_sizes {
     for cell in 0..board.channels.size {
