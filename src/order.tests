@@ -150,7 +150,7 @@ test "radios that are ordered apart from the rest get the same steps as in the w
         linked.extend(movers.filter(cell => site.rivals[cell].any(rival => linked.has(rival.cell))))
       }
 
-      steps = steps_of(site, target, linked.keys(), edit live)
+      steps = steps_of(Change(site, target), linked.keys(), edit live, :final)
       expect steps == working_order(site, target).filter(step => linked.has(step.cell))
       expect live == site.channels()
       if linked.size < min(movers.size, steps.size) { splits += 1 }

@@ -4,7 +4,6 @@ import ./samples { live, site_of }
 test "a wait that can't help isn't tried on every channel of a huge band" {
   site = site_of(Int.max_value(), [live(1), live(2), live(7)], [(0, 1, 1), (1, 2, 1)])
   target: List<Channel?> = [2, 1, 8]
-  change = Change { site, bars: site.bars, target }
   var plan = Schedule.new(site, target, [0, 1, 2])
-  expect not change.find_wait(edit plan, 2, [0])
+  expect not find_wait(Change(site, target), edit plan, 2, [0])
 }

@@ -5,6 +5,7 @@
 // gentler. The last group has all the retunings that are linked to the radio, so with enough effort
 // no smallest plan is missed.
 import ./board { Board, Offer }
+import ./change { Change }
 import ./legacy { widest_gap }
 import ./order { Stage }
 import ./outward { Lifted, displace, max_depth, next_in_line, put_back }
@@ -34,7 +35,7 @@ spec fn Search.is_for(self, board: Board) -> Bool { @is_pinned.size == board.cha
 const group_sizes = [2, 4, 8, 16, Int.max_value()]
 
 // `effort` is for all of the searches together.
-pub fn soften(edit board: Board, effort: Int, stage: Stage = :final) {
+pub fn soften(edit board: Board, effort: Int, stage: Stage) {
   claim identical(board.site, old board.site) and board.retuned <= old board.retuned
 
   var search = Search.new(board, stage), effort_left = effort
@@ -244,7 +245,7 @@ fn Search.linked_to_changes(edit self, board: Board) -> List<Size> {
 fn Search.rehearse(edit self, board: Board, movers: [Size]) -> Detours {
   @effort -= 50 + movers.sum(cell => 2 * work_of_visit(board, cell))
   var detours = Detours()
-  for step in order.steps_of(board.site, board.channels, movers, edit @homes, @stage) {
+  for step in order.steps_of(Change(board.site, board.channels), movers, edit @homes, @stage) {
     if step.channel == board.channels[step.cell] { continue }
     detours[step.cell] = if step.channel is none { :outage } else { :second_retuning }
   }

@@ -14,7 +14,7 @@ test "with any effort, a softened plan is still a plan, and no worse" {
     plans = all_plans(site)
     var board = Board.of_plan(site, rng.choice(plans) else continue) else panic("it's a plan")
     before = measured(board)
-    soften(edit board, rng.between(0, 5_000))
+    soften(edit board, rng.between(0, 5_000), :final)
     expect plans.has(board.channels) and measured(board) <= before
     if measured(board) < before { improved += 1 }
   }
@@ -32,6 +32,6 @@ test "new cells that could go in many ways don't use up the effort" {
   var board = Board.of_plan(site, [3, 2, 1, 4] + List.filled(40, 1)) else panic("it's a plan")
   expect measured(board) == (2, 1, 0)
 
-  soften(edit board, 1_000_000)
+  soften(edit board, 1_000_000, :final)
   expect measured(board) == (2, 0, 0)
 }
