@@ -1,5 +1,6 @@
 // What has to be put in order: a change from a site's channels to those of a target plan.
 import ./bars { Bars }
+import ./safety { Step }
 import ./site { Channel, Rival, Site }
 
 pub data Change {
@@ -7,6 +8,10 @@ pub data Change {
   bars: read Bars,     // No radio waits on these.
   target: [Channel?],  // It has to keep every pair apart.
 }
+
+// How a radio gets to its target. To get out of a ring it takes a detour, and either waits on a
+// spare channel or is switched off.
+pub type Route = direct | waiting(Channel) | off
 
 pub fn Change.new(site: Site, target: [Channel?]) -> Change {
   Change { site, bars: site.bars, target }
@@ -28,4 +33,15 @@ pub fn Change.linked_to(self, start: Size) -> List<Size> {
   }
 
   group.keys()
+}
+
+// The route of each radio that these steps don't take directly, in the order that they set out.
+pub fn Change.detours(self, steps: [Step]) -> Map<Size, Route> {
+  var routes = Map<Size, Route>()
+  for Step { cell, channel } in steps {
+    if channel == @target[cell] { continue }
+    routes[cell] = if channel is some(spare) { :waiting(spare) } else { :off }
+  }
+
+  routes
 }

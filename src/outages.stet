@@ -6,8 +6,7 @@
 import ./change { Change }
 import ./legacy { widest_gap }
 import ./safety { Step }
-import ./schedule { Schedule }
-import ./site { Channel }
+import ./schedule { Position, Schedule }
 
 // A larger group keeps its steps, since the work grows faster than the group does. README.md gives
 // this limit, and `draft.max_reach` follows it.
@@ -37,69 +36,68 @@ pub fn save(change: Change, take steps: List<Step>) -> List<Step> {
 
 // Returns none if it can't save any.
 fn with_fewer_outages(change: Change, steps: [Step]) -> List<Step>? {
-  var first_steps = Map<Size, Channel?>()
-  for step in steps { _ = first_steps.get_or_insert(step.cell, step.channel) }
-
-  var plan = Schedule.new(change.site, change.target, first_steps.keys())
-  var detours = Map<Size, Channel?>()
-  for radio, channel in first_steps.values() {
-    if channel != plan.radios[radio].target { detours[radio] = channel }
+  cells = Set.of(steps.map(step => step.cell)).keys()
+  detours = change.detours(steps)
+  var schedule = Schedule.new(change.site, change.target, cells), stepping_aside = List<Position>()
+  for radio, cell in cells {
+    if detours.has(cell) { stepping_aside.push(radio) }
   }
 
   // One wait may take the place of all the detours.
-  if add_wait(change, edit plan, detours.keys()) { return plan.steps() }
+  if add_wait(change, edit schedule, stepping_aside) { return schedule.steps() }
 
-  var off = List<Size>()
-  for radio, channel in detours {
-    plan.set_route(radio, if channel is some(spare) { :waiting(spare) } else { :off })
-    if channel is none { off.push(radio) }
-  }
+  for radio in stepping_aside { schedule.set_route(radio, detours[cells[radio]]) }
+  var off = stepping_aside.filter(radio => schedule.radios[radio].route is :off)
 
   // Or one more wait may take the place of the last outage, and make others needless too.
   outage_count = off.size
   loop {
-    off.retain(radio => not keep_on(edit plan, radio))
+    off.retain(radio => not keep_on(edit schedule, radio))
     last = off.last() else break
-    plan.set_route(last, :direct)
-    if not add_wait(change, edit plan, [last]) {
-      plan.set_route(last, :off)
+    schedule.set_route(last, :direct)
+    if not add_wait(change, edit schedule, [last]) {
+      schedule.set_route(last, :off)
       break
     }
 
     _ = off.pop()
   }
 
-  if off.size < outage_count { plan.steps() } else { none }
+  if off.size < outage_count { schedule.steps() } else { none }
 }
 
 // Turns the radio's outage into a single retuning, if the steps then have a safe order.
-fn keep_on(edit plan: Schedule, radio: Size) -> Bool {
-  plan.set_route(radio, :direct)
-  if plan.resolve([radio]) { return true }
-  plan.set_route(radio, :off)
+fn keep_on(edit schedule: Schedule, radio: Position) -> Bool {
+  schedule.set_route(radio, :direct)
+  if schedule.resolve([radio]) { return true }
+  schedule.set_route(radio, :off)
   false
 }
 
 // Gives one more radio a wait, if that undoes all the rings through the `stuck` ones.
-fn add_wait(change: Change, edit plan: Schedule, stuck: [Size]) -> Bool {
-  candidates = plan.firm_ring(stuck) else List.filled_by(plan.radios.size, radio => Size(radio))
+fn add_wait(change: Change, edit schedule: Schedule, stuck: [Position]) -> Bool {
+  candidates =
+    schedule.firm_ring(stuck) else List.filled_by(schedule.radios.size, radio => Position(radio))
   for radio in candidates {
-    if plan.radios[radio].route is not :direct { continue }
+    if schedule.radios[radio].route is not :direct { continue }
 
     // No wait can do more than an outage would.
-    plan.set_route(radio, :off)
-    if plan.firm_ring(stuck) is none and find_wait(change, edit plan, radio, stuck) { return true }
-    plan.set_route(radio, :direct)
+    schedule.set_route(radio, :off)
+    if schedule.firm_ring(stuck) is none and find_wait(change, edit schedule, radio, stuck) {
+      return true
+    }
+
+    schedule.set_route(radio, :direct)
   }
 
   false
 }
 
 // Tries the radio's allowed channels from the lowest up, in place of its outage.
-fn find_wait(change: Change, edit plan: Schedule, radio: Size, stuck: [Size]) -> Bool {
+fn find_wait(change: Change, edit schedule: Schedule, radio: Position, stuck: [Position]) -> Bool {
   // These rivals are on their targets before its wait could end.
-  cell = plan.radios[radio].cell
-  ahead = plan.cells_ahead_of(radio)
+  cell = schedule.radios[radio].cell
+  ahead = schedule.cells_ahead_of(radio)
   settled = change.site.rivals[cell].filter(rival => {
     ahead.has(rival.cell) or change.target[rival.cell] == change.site.cells[rival.cell].channel
   })
@@ -109,8 +107,8 @@ fn find_wait(change: Change, edit plan: Schedule, radio: Size, stuck: [Size]) ->
   count = 3 * (2 * widest_gap - 1) * change.site.rivals[cell].size + 1
   for channel in change.bars.lowest_allowed(cell, count, change.site.channel_count) {
     if settled.any(rival => rival.blocks(channel, change.target)) { continue }
-    plan.set_route(radio, :waiting(channel))
-    if plan.resolve([radio] + stuck) { return true }
+    schedule.set_route(radio, :waiting(channel))
+    if schedule.resolve([radio] + stuck) { return true }
   }
 
   false

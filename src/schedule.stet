@@ -3,29 +3,33 @@
 // Each radio has two events: it leaves its old channel, and it arrives on its new one. The steps
 // have a safe order just if no events need each other in a ring. The only choice is between two
 // rivals whose waits would clash, since they can take turns in either order.
+import ./change { Route }
 import ./legacy { Gap }
 import ./safety { Step }
-import ./site { Channel, Rival, Site }
+import ./site { Channel, Site }
 
-// Where a radio is between its two events.
-pub type Route = direct | waiting(Channel) | off
+// A radio's place in `Schedule.radios`, which isn't the number of its cell.
+pub type Position = Size
+
+// A rival that's in the schedule too.
+pub data Link { other: Position, gap: Gap }
 
 pub data Radio {
   cell: Size,
   home: Channel,
   target: Channel,
-  rivals: List<Rival>,  // Just those in the schedule, by their positions in it.
-  route: Route = :direct,
+  links: List<Link>,
+  route: Route = :direct,  // Where it is between its two events.
 }
 
 type Event = Size
 
-fn leaving(radio: Size) -> Event { 2 * radio }
-fn arriving(radio: Size) -> Event { 2 * radio + 1 }
-fn radio_of(event: Event) -> Size { event / 2 }
+fn leaving(radio: Position) -> Event { 2 * radio }
+fn arriving(radio: Position) -> Event { 2 * radio + 1 }
+fn radio_of(event: Event) -> Position { event / 2 }
 
 // Two radios whose waits would clash, and the order that they have for now.
-data Turns { first: Size, second: Size }
+data Turns { first: Position, second: Position }
 
 fn Turns.swapped(self) -> Turns { Turns { first: @second, second: @first } }
 
@@ -39,26 +43,24 @@ fn clash(one: Channel, other: Channel, gap: Gap) -> Bool { (one - other).abs() <
 
 // Every route is direct at first. These cells' rivals that also move have to be among them.
 pub fn Schedule.new(site: Site, target: [Channel?], cells: [Size]) -> Schedule {
-  var positions = Map<Size, Size>()
+  var positions = Map<Size, Position>()
   for position, cell in cells { positions[cell] = position }
 
   radios = cells.map(cell => Radio {
     cell,
     home: site.cells[cell].channel else panic("a radio that moves is live"),
     target: target[cell] else panic("a radio that moves has a target"),
-    rivals: site.rivals[cell].filter_map(rival => Rival {
-      ..rival,
-      cell: try positions.get(rival.cell),
+    links: site.rivals[cell].filter_map(rival => Link {
+      other: try positions.get(rival.cell),
+      gap: rival.gap,
     }),
   })
 
   var needs = List.filled(2 * radios.size, List<Event>())
   for at, radio in radios {
     needs[leaving(at)].push(arriving(at))
-    for rival in radio.rivals {
-      if clash(radio.target, radios[rival.cell].home, rival.gap) {
-        needs[arriving(at)].push(leaving(rival.cell))
-      }
+    for Link { other, gap } in radio.links {
+      if clash(radio.target, radios[other].home, gap) { needs[arriving(at)].push(leaving(other)) }
     }
   }
 
@@ -66,12 +68,12 @@ pub fn Schedule.new(site: Site, target: [Channel?], cells: [Size]) -> Schedule {
 }
 
 // A new wait takes its turn after any that it would clash with.
-pub fn Schedule.set_route(edit self, radio: Size, route: Route) {
+pub fn Schedule.set_route(edit self, radio: Position, route: Route) {
   (leaves, arrives) = (leaving(radio), arriving(radio))
   if @radios[radio].route is :waiting(_) {
-    for rival in @radios[radio].rivals {
-      @needs[leaving(rival.cell)].retain(event => event != arrives)
-      @needs[arriving(rival.cell)].retain(event => event != arrives)
+    for Link { other, .. } in @radios[radio].links {
+      @needs[leaving(other)].retain(event => event != arrives)
+      @needs[arriving(other)].retain(event => event != arrives)
     }
   }
 
@@ -83,7 +85,7 @@ pub fn Schedule.set_route(edit self, radio: Size, route: Route) {
   if route is :direct { @needs[leaves].push(arrives) } else { @needs[arrives].push(leaves) }
 
   :waiting(spare) = route else return
-  for Rival { cell: other, gap } in @radios[radio].rivals {
+  for Link { other, gap } in @radios[radio].links {
     if clash(spare, @radios[other].home, gap) { @needs[leaves].push(leaving(other)) }
     if clash(spare, @radios[other].target, gap) { @needs[arriving(other)].push(arrives) }
     if @radios[other].route is :waiting(theirs) and clash(spare, theirs, gap) {
@@ -94,7 +96,7 @@ pub fn Schedule.set_route(edit self, radio: Size, route: Route) {
 
 // Swaps turns until there's no ring. If no turns would do, it returns false and leaves them as they
 // were. It only looks for rings through the radios that have been `changed`.
-pub fn Schedule.resolve(edit self, changed: [Size]) -> Bool {
+pub fn Schedule.resolve(edit self, changed: [Position]) -> Bool {
   @resolve_at(changed.flat_map(radio => [leaving(radio), arriving(radio)]))
 }
 
@@ -138,7 +140,7 @@ fn Schedule.swap(edit self, turns: Turns) {
 }
 
 // The radios of a ring through one of these, if there's a ring that no swap of turns can undo.
-pub fn Schedule.firm_ring(self, radios: [Size]) -> List<Size>? {
+pub fn Schedule.firm_ring(self, radios: [Position]) -> List<Position>? {
   for radio in radios {
     ring = @ring_through(leaving(radio), may_use_turns: false)
       else @ring_through(arriving(radio), may_use_turns: false)
@@ -150,7 +152,7 @@ pub fn Schedule.firm_ring(self, radios: [Size]) -> List<Size>? {
 }
 
 // The cells that have to arrive before this radio does, whatever the turns.
-pub fn Schedule.cells_ahead_of(self, radio: Size) -> Set<Size> {
+pub fn Schedule.cells_ahead_of(self, radio: Position) -> Set<Size> {
   earlier = @trace_back(arriving(radio), may_use_turns: false).keys()
   arrivals = earlier.filter(event => event == arriving(radio_of(event)))
   Set.of(arrivals.map(event => @radios[radio_of(event)].cell))

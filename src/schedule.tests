@@ -5,11 +5,11 @@ import ./samples { has_safe_order, live, off, random_change, site_of, tune }
 // Radio 0 is given the spare channel first, but can only go on from there once 2 has left.
 test "two rivals that wait on one channel take their turns in the order that works" {
   site = site_of(5, [live(1), live(2), live(3)], [(0, 1, 1), (0, 2, 1), (1, 2, 1)])
-  var plan = Schedule.new(site, [3, 1, 4], [0, 1, 2])
-  plan.set_route(0, :waiting(5))
-  plan.set_route(2, :waiting(5))
-  expect plan.resolve([0, 2])
-  expect plan.steps() == [tune(2, 5), tune(2, 4), tune(0, 5), tune(0, 3), tune(1, 1)]
+  var schedule = Schedule.new(site, [3, 1, 4], [0, 1, 2])
+  schedule.set_route(0, :waiting(5))
+  schedule.set_route(2, :waiting(5))
+  expect schedule.resolve([0, 2])
+  expect schedule.steps() == [tune(2, 5), tune(2, 4), tune(0, 5), tune(0, 3), tune(1, 1)]
 }
 
 test "a schedule is resolved just if its steps have a safe order, and then it gives one" {
@@ -20,17 +20,17 @@ test "a schedule is resolved just if its steps have a safe order, and then it gi
     (narrow, target) = random_change(edit rng, rng.between(3, 7), band)
     site = Site.new(band + 2, narrow.cells, narrow.pairs)
     all = site.cells_where(_ => true)
-    var plan = Schedule.new(site, target, all), steps = List<Step>()
+    var schedule = Schedule.new(site, target, all), steps = List<Step>()
     for radio in all {
       // Most of the waits are on the two channels at the top, so that they have to take turns.
       spare = band + 2 - rng.below([1, 2, 2, band][rng.below(4)])
       match rng.below(8) {
         0 => {
-          plan.set_route(radio, :off)
+          schedule.set_route(radio, :off)
           steps.push(off(radio))
         }
         1..=4 => {
-          plan.set_route(radio, :waiting(spare))
+          schedule.set_route(radio, :waiting(spare))
           steps.push(tune(radio, spare))
         }
         else => {}
@@ -39,16 +39,17 @@ test "a schedule is resolved just if its steps have a safe order, and then it gi
       steps.push(Step { cell: radio, channel: target[radio] })
     }
 
-    needs_before = copy plan.needs
-    is_resolved = plan.resolve(all)
+    needs_before = copy schedule.needs
+    is_resolved = schedule.resolve(all)
     expect is_resolved == has_safe_order(site, steps)
     if is_resolved {
-      expect safety.is_safe(site, plan.steps())
-        and plan.steps().sorted_by(step => step.cell) == steps
-      if plan.needs != needs_before { swapped += 1 }
+      expect safety.is_safe(site, schedule.steps())
+        and schedule.steps().sorted_by(step => step.cell) == steps
+      if schedule.needs != needs_before { swapped += 1 }
     } else {
-      expect plan.needs.map(needs => needs.sorted()) == needs_before.map(needs => needs.sorted())
-      if plan.firm_ring(all) is none { stuck_on_turns += 1 }
+      expect schedule.needs.map(needs => needs.sorted())
+        == needs_before.map(needs => needs.sorted())
+      if schedule.firm_ring(all) is none { stuck_on_turns += 1 }
     }
   }
 

@@ -5,15 +5,14 @@
 // gentler. The last group has all the retunings that are linked to the radio, so with enough effort
 // no smallest plan is missed.
 import ./board { Board, Offer }
-import ./change { Change }
+import ./change { Change, Route }
 import ./legacy { widest_gap }
 import ./order { Stage }
 import ./outward { Lifted, displace, max_depth, next_in_line, put_back }
 import ./site { Channel, Rival }
 
-// How a radio gets out of a ring.
-type Detour = outage | second_retuning
-type Detours = Map<Size, Detour>
+// The routes of the radios that don't go directly.
+type Detours = Map<Size, Route>
 
 // The gentlest plan so far.
 type Best { channels: List<Channel?>, retuned: Int, detours: Detours = Map() }
@@ -244,25 +243,20 @@ fn Search.linked_to_changes(edit self, board: Board) -> List<Size> {
 // Puts these radios in working order, to see which of them have to step aside.
 fn Search.rehearse(edit self, board: Board, movers: [Size]) -> Detours {
   @effort -= 50 + movers.sum(cell => 2 * work_of_visit(board, cell))
-  var detours = Detours()
-  for step in order.steps_of(Change(board.site, board.channels), movers, edit @homes, @stage) {
-    if step.channel == board.channels[step.cell] { continue }
-    detours[step.cell] = if step.channel is none { :outage } else { :second_retuning }
-  }
-
-  detours
+  change = Change(board.site, board.channels)
+  change.detours(order.steps_of(change, movers, edit @homes, @stage))
 }
 
 // What tells two plans apart, worst first.
-fn harm(retuned: Int, detours: [Detour]) -> (Int, Int, Int) {
-  (retuned, detours.count(each => each is :outage), detours.count(each => each is :second_retuning))
+fn harm(retuned: Int, detours: [Route]) -> (Int, Int, Int) {
+  (retuned, detours.count(route => route is :off), detours.count(route => route is :waiting(_)))
 }
 
 // Makes the board the best plan. `detours` replaces those that the `linked` radios had.
 fn Search.keep(edit self, board: Board, linked: [Size], detours: Detours) {
   @to_visit.extend(detours.keys().filter(cell => not @best.detours.has(cell)))
   for cell in linked { _ = @best.detours.swap_remove(cell) }
-  for cell, detour in detours { @best.detours[cell] = detour }
+  for cell, route in detours { @best.detours[cell] = route }
   for cell in @touched { @best.channels[cell] = board.channels[cell] }
   @best.retuned = board.retuned
 }
