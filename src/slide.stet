@@ -4,8 +4,8 @@
 // none ends up waiting in a ring. That suits a hall where all the cells hear each other, in which
 // the other searches get lost among the orders that they could be in.
 import ./board { Board }
+import ./groups { Retry, Walk }
 import ./site { Channel }
-import ./trim
 
 // A new channel for each of some cells.
 type Moves = Map<Size, Channel>
@@ -27,11 +27,8 @@ pub fn fit(edit board: Board, cells: [Size], effort: Int) -> List<Size> {
 // Undoes each group of linked changes in a finished plan, and slides its cells in instead, if that
 // retunes no more radios.
 pub fn redo(edit board: Board, effort: Int) {
-  var is_tried = List.filled(board.channels.size, false), effort_left = effort
-  for cell in 0..board.channels.size {
-    if is_tried[cell] or not board.is_away(cell) { continue }
-    group = trim.changed_near(board, cell, board.channels.size)
-    for member in group { is_tried[member] = true }
+  var walk = Walk(board), effort_left = effort
+  while walk.next_group(board, cell => board.is_away(cell)) is some(group) {
     redo_group(edit board, group, edit effort_left)
   }
 }
@@ -39,23 +36,14 @@ pub fn redo(edit board: Board, effort: Int) {
 fn redo_group(edit board: Board, group: [Size], edit effort: Int) {
   proved require group.all_distinct(cell => cell)
 
-  var undo = group.map(cell => (cell, board.channels[cell]))
-  retuned_before = board.retuned
-  for cell in group { board.set(cell, none) }
-
-  var lifted = board.send_home(group)
+  var (retry, lifted) = Retry.begin(edit board, group)
   while lifted.last() is some(cell) {
     moves = cheapest_slide(board, cell, lifted.size, edit effort) else break
-    for moved, channel in moves {
-      undo.push((moved, board.channels[moved]))
-      board.set(moved, channel)
-    }
-
+    for moved, channel in moves { retry.set(edit board, moved, channel) }
     _ = lifted.pop()
   }
 
-  if lifted.is_empty() and board.retuned <= retuned_before { return }
-  for (cell, channel) in reverse undo { board.set(cell, channel) }
+  if not lifted.is_empty() or board.retuned > retry.retuned_before { retry.take_back(edit board) }
 }
 
 // A radio that leaves a barred channel is fitted wherever there's room, as if it were new. But it's
@@ -64,11 +52,8 @@ fn redo_group(edit board: Board, group: [Size], edit effort: Int) {
 pub fn untangle(edit board: Board) {
   claim identical(board.site, old board.site) and board.retuned <= old board.retuned
 
-  var is_tried = List.filled(board.channels.size, false), trial = copy board.channels
-  for cell in 0..board.channels.size {
-    if is_tried[cell] or not board.has_to_move(cell) { continue }
-    group = trim.changed_near(board, cell, board.channels.size)
-    for member in group { is_tried[member] = true }
+  var walk = Walk(board), trial = copy board.channels
+  while walk.next_group(board, cell => board.has_to_move(cell)) is some(group) {
     untangle_group(edit board, group.filter(member => board.is_away(member)), edit trial)
   }
 }

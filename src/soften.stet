@@ -6,6 +6,7 @@
 // no smallest plan is missed.
 import ./board { Board, Offer }
 import ./change { Change, Route }
+import ./groups { Retry }
 import ./legacy { widest_gap }
 import ./order { Stage }
 import ./outward { Lifted, displace, max_depth, next_in_line, put_back }
@@ -107,28 +108,12 @@ fn Search.refit(edit self, edit board: Board, group: [Size]) -> Bool {
   claim @is_for(board) and @best.retuned == board.retuned <= old board.retuned
   claim identical(board.site, old board.site)
 
-  before = group.map(cell => board.channels[cell])
-  for at, cell in group {
-    invariant every other, was in old board.channels {
-      board.channels[other] == if group[..at].has(other) { none } else { was }
-    }
-
-    board.set(cell, none)
-  }
-
-  left = board.send_home(group)
+  (retry, left) = Retry.begin(edit board, group)
   (lifted, paid) = outward.line_up(board, left)
   @touched = copy group
   if @place_all(edit board, lifted, @best.retuned - board.retuned - paid, 0) { return true }
 
-  for at, cell in group {
-    invariant every other, was in old board.channels {
-      board.channels[other] == was or any i in at..group.size { group[i] == other }
-    }
-
-    board.set(cell, before[at])
-  }
-
+  retry.take_back(edit board)
   prove board.channels == old board.channels
   false
 }

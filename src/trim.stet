@@ -1,5 +1,6 @@
 // Takes needless retunings out of a finished plan, by searching again for a few cells at a time.
 import ./board { Board }
+import ./groups { Retry, changed_near }
 import ./outward
 
 // Small groups come first, since they're quick to search and make the larger ones smaller.
@@ -21,35 +22,11 @@ pub fn trim(edit board: Board, effort: Int) {
   }
 }
 
-// The nearest new or retuned cells that are linked to `start` through each other, and it too.
-pub fn changed_near(board: Board, start: Size, size: Int) -> List<Size> {
-  claim result.all_distinct(cell => cell)
-
-  var group = Set.of([start]), queue = Deque<Size>()
-  queue.push_back(start)
-  while group.size < size and queue.pop_front() is some(cell) {
-    for rival in board.site.rivals[cell] {
-      is_changed = board.channels[rival.cell] != board.home(rival.cell)
-      if is_changed and group.size < size and group.add(rival.cell) { queue.push_back(rival.cell) }
-    }
-  }
-
-  group.keys()
-}
-
 // Undoes the group's changes and searches again, but keeps them unless that finds fewer.
 fn refit(edit board: Board, group: [Size], effort: Int) {
   proved require group.all_distinct(cell => cell)
 
-  before = group.map(cell => board.channels[cell])
-  retuned_before = board.retuned
-  for cell in group { board.set(cell, none) }
-
-  lifted = board.send_home(group)
-  if outward.fit(edit board, lifted, effort, most: retuned_before - board.retuned - 1)
-      is :fitted(_) {
-    return
-  }
-
-  for index, cell in group { board.set(cell, before[index]) }
+  (retry, lifted) = Retry.begin(edit board, group)
+  most = retry.retuned_before - board.retuned - 1
+  if outward.fit(edit board, lifted, effort, most) is not :fitted(_) { retry.take_back(edit board) }
 }
