@@ -1,9 +1,8 @@
 // A plan in the making. Some cells may be lifted off it, and those that are on it never clash.
 // A radio's home is the channel that it had before the work.
-import ./legacy { widest_gap }
 import ./low_plans { is_in_the_way, is_low_or_home }
 import ./plans { is_plan, retunings }
-import ./site { Channel, Rival, Site }
+import ./site { Channel, Rival, Site, enough_channels }
 
 pub type Board {
   pub readonly site: read Site,
@@ -135,7 +134,7 @@ pub fn Board.in_the_way(self, cell: Size, channel: Channel) -> List<Size> {
 // Wherever its rivals are, one of this many allowed channels is clear, unless the band ends first.
 // So only the lowest are needed, and a wide band costs no more to search than a narrow one.
 pub fn Board.count_needed(self, cell: Size) -> Size {
-  min(@site.channel_count, @site.rivals[cell].size * (2 * widest_gap - 1) + 1)
+  min(@site.channel_count, enough_channels(@site.rivals[cell].size))
 }
 
 // Roughly the work of one call of `offers`, which is the unit that searches count their effort in.
@@ -198,6 +197,9 @@ pub fn Board.offers(self, cell: Size, toll: fn(Size) -> Size?, count: Size = 0) 
 
   wanted = max(@count_needed(cell), min(count, @site.channel_count))
   var offers = @unpriced_offers(cell, wanted)
+
+  // Without bars, the offers start with the channels 1, 2, 3 and so on, and those need no search to
+  // find. That's worth a shortcut, since the searches spend most of their time in the loop below.
   plain_count = if @site.bars.are_given { 0 } else { wanted }
 
   spec unpriced = offers
@@ -266,7 +268,8 @@ spec fn start_plainly(offers: [Offer], count: Int) -> Bool {
   count <= offers.size and every i in 0..count { offers[i].channel == i + 1 }
 }
 
-// How many of the offers are for this channel or a lower one.
+// How many of the offers are for this channel or a lower one. It only has to search past the first
+// `plain_count`, which are for the channels from 1 up.
 fn count_up_to(offers: [Offer], channel: Int, plain_count: Size) -> Size {
   proved require are_rising(offers) and start_plainly(offers, plain_count)
   claim result <= offers.size

@@ -4,9 +4,9 @@
 // The radio with the fewest clashes that are left stays, those that it clashes with go, and so on.
 import ./site { Site }
 
-// Says of each cell whether it's a live radio that stays. No two of those clash, unless both are
-// locked.
-pub fn radios_that_stay(site: Site) -> List<Bool> {
+// Says of each cell whether it's a live radio that keeps its channel. No two of those clash, unless
+// both are locked.
+pub fn radios_kept_at_home(site: Site) -> List<Bool> {
   homes = site.channels()
   clashes = List.filled_by(homes.size, cell => {
     home = homes[cell] else return List<Size>()

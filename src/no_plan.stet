@@ -1,7 +1,7 @@
 // Why a site gets no plan, and the reasons that show without any search.
 import ./legacy { Pair }
 import ./plans { has_no_plan }
-import ./site { Channel, Site }
+import ./site { Channel, Site, clash }
 
 pub type NoPlan =
   | locked_on_bar(cell: Size, channel: Channel)
@@ -32,6 +32,6 @@ pub fn locked_clash(site: Site) -> Pair? {
       and second.is_locked
       and first.channel is some(one)
       and second.channel is some(other)
-      and (one - other).abs() < pair.gap
+      and clash(one, other, pair.gap)
   })
 }

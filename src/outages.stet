@@ -4,9 +4,9 @@
 // switched off for a ring that a later outage breaks too, or because an earlier step took the
 // channel that it could have waited on.
 import ./change { Change }
-import ./legacy { widest_gap }
 import ./safety { Step }
 import ./schedule { Position, Schedule }
+import ./site { enough_channels }
 
 // A larger group keeps its steps, since the work grows faster than the group does. README.md gives
 // this limit, and `draft.max_reach` follows it.
@@ -104,7 +104,7 @@ fn find_wait(change: Change, edit schedule: Schedule, radio: Position, stuck: [P
 
   // Each rival is on at most three channels in all, so one of this many is clear of every step. If
   // even that fails, a higher one would too.
-  count = 3 * (2 * widest_gap - 1) * change.site.rivals[cell].size + 1
+  count = enough_channels(3 * change.site.rivals[cell].size)
   for channel in change.bars.lowest_allowed(cell, count, change.site.channel_count) {
     if settled.any(rival => rival.blocks(channel, change.target)) { continue }
     schedule.set_route(radio, :waiting(channel))

@@ -56,7 +56,7 @@ fn prepare(edit board: Board, edit lifted: List<Size>) -> Job {
     return if lifted.any(cell => board.has_to_move(cell)) { :clearing } else { :fitting }
   }
 
-  stays = clashes.radios_that_stay(board.site)
+  stays = clashes.radios_kept_at_home(board.site)
   (board, lifted) = Board.at_home(board.site, cell => stays[cell])
   :mending(lifted.count(cell => not board.is_new(cell)))
 }

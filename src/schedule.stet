@@ -6,7 +6,7 @@
 import ./change { Route }
 import ./legacy { Gap }
 import ./safety { Step }
-import ./site { Channel, Site }
+import ./site { Channel, Site, clash }
 
 // A radio's place in `Schedule.radios`, which isn't the number of its cell.
 pub type Position = Size
@@ -38,8 +38,6 @@ pub type Schedule {
   needs: List<List<Event>>,     // For each event, those that have to come before it.
   settled: Set<Turns> = Set(),  // The turns that the search mustn't swap.
 }
-
-fn clash(one: Channel, other: Channel, gap: Gap) -> Bool { (one - other).abs() < gap }
 
 // Every route is direct at first. These cells' rivals that also move have to be among them.
 pub fn Schedule.new(site: Site, target: [Channel?], cells: [Size]) -> Schedule {

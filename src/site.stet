@@ -1,7 +1,7 @@
 // A factory's network as it is before the work: its cells, its band, who interferes with whom, and
 // which channels are barred.
 import ./bars { Bars }
-import ./legacy { Gap, Pair }
+import ./legacy { Gap, Pair, widest_gap }
 
 pub type Channel = Int where it >= 1
 
@@ -86,10 +86,17 @@ pub fn Site.cells_where(self, is_wanted: fn(Size) -> Bool) -> List<Size> {
 // Each cell's channel before the work.
 pub fn Site.channels(self) -> List<Channel?> { @cells.map(cell => cell.channel) }
 
+// Whether two rivals that need this gap are too close on these channels.
+pub fn clash(one: Channel, other: Channel, gap: Gap) -> Bool { (one - other).abs() < gap }
+
+// Wherever this many rivals are, they can't block all of the channels that this counts. Each blocks
+// only its own, and those that are less than the widest gap above or below it.
+pub fn enough_channels(rival_count: Size) -> Size { rival_count * (2 * widest_gap - 1) + 1 }
+
 // Whether a cell on `channel` clashes with this rival, given each cell's channel or none if it's
 // off.
 pub fn Rival.blocks(self, channel: Channel, channels: [Channel?]) -> Bool {
-  channels[@cell] is some(theirs) and (channel - theirs).abs() < @gap
+  channels[@cell] is some(theirs) and clash(channel, theirs, @gap)
 }
 
 pub fn Site.is_clear(self, cell: Size, channel: Channel, channels: [Channel?]) -> Bool {

@@ -7,10 +7,9 @@
 import ./board { Board, Offer }
 import ./change { Change, Route }
 import ./groups { Retry }
-import ./legacy { widest_gap }
 import ./order { Stage }
 import ./outward { Lifted, displace, max_depth, next_in_line, put_back }
-import ./site { Channel, Rival }
+import ./site { Channel, Rival, enough_channels }
 
 // The routes of the radios that don't go directly.
 type Detours = Map<Size, Route>
@@ -66,7 +65,7 @@ fn Search.new(board: Board, stage: Stage) -> Search {
   moments = if board.site.bars.by_cell.any(own => not own.spans.is_empty()) { 3 } else { 2 }
   var search = Search {
     stage,
-    offer_count: min(board.site.channel_count, moments * most_rivals * (2 * widest_gap - 1) + 1),
+    offer_count: min(board.site.channel_count, enough_channels(moments * most_rivals)),
     homes: board.site.channels(),
     best: Best { channels: board.channels, retuned: board.retuned },
     is_pinned: List.filled(board.channels.size, false),

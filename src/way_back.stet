@@ -13,7 +13,7 @@ pub fn undo(site: Site, steps: [Step]) -> List<Step> {
     live[step.cell] = step.channel
   }
 
-  staying = radios_that_stay(site, steps, live)
+  staying = radios_left_away(site, steps, live)
   var back = List<Step>()
   for step in reverse opposites {
     if staying.has(step.cell) { continue }
@@ -39,7 +39,8 @@ type Outcome {
   staying: Set<Size> = Set(),
 }
 
-fn radios_that_stay(site: Site, steps: [Step], planned: [Channel?]) -> Set<Size> {
+// The radios that can't go home, and so stay where the plan put them.
+fn radios_left_away(site: Site, steps: [Step], planned: [Channel?]) -> Set<Size> {
   var outcome = Outcome { site, homes: site.channels(), channels: copy planned }
 
   // Those that left last are tried first, so most of the radios in one's way are already settled.
