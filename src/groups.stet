@@ -90,5 +90,15 @@ pub fn Retry.take_back(self, edit board: Board) {
     if @leads_back(old board.channels, start) { board.channels == start }
   }
 
-  for (cell, channel) in reverse @before { board.set(cell, channel) }
+  for at, (cell, channel) in reverse @before {
+    invariant every start: List<Channel?> {
+      if @leads_back(old board.channels, start) {
+        every other, was in start {
+          board.channels[other] == was or any i in 0..at { @before[i].0 == other }
+        }
+      }
+    }
+
+    board.set(cell, channel)
+  }
 }
