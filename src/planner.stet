@@ -51,7 +51,7 @@ pub fn plan(site: Site, old_plan: [Channel?], effort: Effort) -> Plan {
   Plan { steps, fewest_possible }
 }
 
-// Nothing above is proved to give safe steps, or to count them right. So each run checks that.
+// The ordering isn't proved to give safe steps, or to end on the board's plan. So each run checks.
 fn check_steps(site: Site, steps: [Step], board: Board, old_board: Board?) {
   if not safety.is_safe(site, steps) { panic("the planner's own steps failed the safety check") }
 

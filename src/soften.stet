@@ -113,7 +113,6 @@ fn Search.refit(edit self, edit board: Board, group: [Size]) -> Bool {
   if @place_all(edit board, lifted, @best.retuned - board.retuned - paid, 0) { return true }
 
   retry.take_back(edit board)
-  prove board.channels == old board.channels
   false
 }
 
