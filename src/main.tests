@@ -2,19 +2,10 @@
 import random
 import server/scenarios { CommandResult, run_command }
 
-// A line of cells, each of which interferes with the next: b - a - new - c - d.
-const line_survey = """
-  spot,cell,dbm
-  1,b,-50
-  1,a,-75
-  2,a,-50
-  2,new,-75
-  3,new,-50
-  3,c,-75
-  4,c,-50
-  4,d,-75
-  4,b,-95
-  """
+// A line of cells, each of which interferes with the next: b - a - new - c - d. The last reading is
+// too weak to matter.
+const line_survey =
+  survey_of([("b", "a", -75), ("a", "new", -75), ("new", "c", -75), ("c", "d", -75)]) + "c-d,b,-95"
 
 fn retune(cells: Str, options: Str, survey: Str = line_survey, barred: Str = "") -> CommandResult {
   run_on(
@@ -40,6 +31,62 @@ fn refusal(exit_code: u8, message: Str) -> CommandResult {
   CommandResult { exit_code, stderr: "retune: {message}\n" }
 }
 
+// Each pair is heard at a spot of its own. The first cell is the stronger there, so this level of
+// the second sets their gap.
+fn survey_of(pairs: [(Str, Str, Int)]) -> Text {
+  "spot,cell,dbm\n" + pairs.map(((a, b, dbm)) => "{a}-{b},{a},-50\n{a}-{b},{b},{dbm}\n").join("")
+}
+
+// One column of the table.
+data Column {
+  retuned: Int = 0,
+  twice: Int = 0,
+  off: Int = 0,
+  locked: Int = 0,
+  stranded: Int = 0,
+  barred: Int = 0,
+}
+
+// This lays the table out by hand, and so shares nothing with the program.
+fn comparison(ours: Column, theirs: Column, has_bars: Bool = false) -> Text {
+  "                                 This plan  Old module\n"
+    + row("Radios retuned", ours.retuned, theirs.retuned)
+    + row("Radios retuned twice", ours.twice, theirs.twice)
+    + row("Radios switched off temporarily", ours.off, theirs.off)
+    + row("Locked radios disturbed", ours.locked, theirs.locked)
+    + row("Cells left without a channel", ours.stranded, theirs.stranded)
+    + if has_bars {
+      row("Cells left on a barred channel", ours.barred, theirs.barred)
+    } else {
+      ""
+    }
+}
+
+fn row(label: Str, ours: Int, theirs: Int) -> Text {
+  label.pad_end(31) + "{ours}".pad_start(11) + "{theirs}".pad_start(12) + "\n"
+}
+
+// All that's printed for a plan that's the smallest. A test only gives the parts that aren't zero
+// or absent, but is still compared with the whole text.
+data Report {
+  steps: Text,
+  switched_off: Text? = none,
+  ours: Column = Column {},
+  theirs: Column = Column {},
+  has_bars: Bool = false,
+  way_back: Text? = none,
+}
+
+fn Report.printed(self) -> CommandResult {
+  outages = @switched_off.map(names => "Switched off temporarily: {names}")
+    else "No radio has to be switched off."
+  CommandResult {
+    stdout: "{@steps}\n\n{outages}\nNo plan retunes fewer radios.\n\n"
+      + comparison(@ours, @theirs, @has_bars)
+      + (@way_back.map(text => "\nTo back out:\n{text}\n") else ""),
+  }
+}
+
 test "a radio that has to be switched off is named" with scenarios {
   expect retune("new,,\na,1,\nb,2,\nc,2,\nd,1,yes", "--channels 2") == CommandResult {
     stdout: """
@@ -63,15 +110,8 @@ test "a radio that has to be switched off is named" with scenarios {
 }
 
 test "the comparison shows where the old module breaks a lock or runs out" with scenarios {
-  expect retune("b,2,yes\nc,1,\na,1,\nnew,,\nd,2,", "--channels 2").stdout.ends_with("""
-                                     This plan  Old module
-    Radios retuned                           0           2
-    Radios retuned twice                     0           0
-    Radios switched off temporarily          0           1
-    Locked radios disturbed                  0           1
-    Cells left without a channel             0           1
-
-    """)
+  expect retune("b,2,yes\nc,1,\na,1,\nnew,,\nd,2,", "--channels 2").stdout
+    .ends_with(comparison(Column {}, Column { retuned: 2, off: 1, locked: 1, stranded: 1 }))
 }
 
 test "an empty network has nothing to do" with scenarios {
@@ -123,7 +163,7 @@ FaultyModule is Legacy {
 // The survey calls for a gap of 2 between a and b, and the module lists them with each of `gaps`.
 fn retune_with_map(gaps: [legacy.Gap]) -> CommandResult {
   with Legacy = FaultyModule { pairs: gaps.map(gap => legacy.Pair { first: 0, second: 1, gap }) } {
-    retune("a,1,\nb,,", "--channels 3", "spot,cell,dbm\n1,a,-50\n1,b,-65")
+    retune("a,1,\nb,,", "--channels 3", survey_of([("a", "b", -65)]))
   }
 }
 
@@ -145,101 +185,54 @@ test "a spot whose name has a stray no-break space doesn't hide a clash" with sc
 }
 
 test "no radio is switched off if another plan is as small and needs no outage" with scenarios {
-  survey = """
-    spot,cell,dbm
-    line,press,-50
-    line,welding,-65
-    gantry,crane,-50
-    gantry,assembly,-65
-    booth,welding,-50
-    booth,assembly,-75
-    """
+  survey =
+    survey_of([("press", "welding", -65), ("crane", "assembly", -65), ("welding", "assembly", -75)])
   expect retune("press,2,\ncrane,2,yes\nwelding,4,\nassembly,,", "--channels 4", survey)
-    == CommandResult {
-      stdout: """
+    == Report {
+      steps: """
         1. Retune press from channel 2 to 1
         2. Retune welding from channel 4 to 3
         3. Switch on new cell assembly on channel 4
-
-        No radio has to be switched off.
-        No plan retunes fewer radios.
-
-                                         This plan  Old module
-        Radios retuned                           2           3
-        Radios retuned twice                     0           0
-        Radios switched off temporarily          0           0
-        Locked radios disturbed                  0           1
-        Cells left without a channel             0           0
-
         """,
-    }
+      ours: Column { retuned: 2 },
+      theirs: Column { retuned: 3, locked: 1 },
+    }.printed()
 }
 
 test "no radio is retuned twice if another plan is as small and retunes each once" with scenarios {
-  survey = """
-    spot,cell,dbm
-    bay,paint,-50
-    bay,dock,-75
-    booth,paint,-50
-    booth,stores,-65
-    gantry,crane,-50
-    gantry,stores,-65
-    """
+  survey = survey_of([("paint", "dock", -75), ("paint", "stores", -65), ("crane", "stores", -65)])
   expect retune("paint,1,\ndock,3,\ncrane,3,yes\nstores,,", "--channels 3", survey)
-    == CommandResult {
-      stdout: """
+    == Report {
+      steps: """
         1. Retune dock from channel 3 to 2
         2. Retune paint from channel 1 to 3
         3. Switch on new cell stores on channel 1
-
-        No radio has to be switched off.
-        No plan retunes fewer radios.
-
-                                         This plan  Old module
-        Radios retuned                           2           2
-        Radios retuned twice                     0           0
-        Radios switched off temporarily          0           0
-        Locked radios disturbed                  0           1
-        Cells left without a channel             0           0
-
         """,
-    }
+      ours: Column { retuned: 2 },
+      theirs: Column { retuned: 2, locked: 1 },
+    }.printed()
 }
 
 test "an outage stays if it would take another retuning to save it" with scenarios {
-  survey = """
-    spot,cell,dbm
-    bay,press,-50
-    bay,dock,-75
-    line-1,press,-50
-    line-1,welding,-65
-    line-2,press,-50
-    line-2,assembly,-65
-    gate,dock,-50
-    gate,assembly,-65
-    booth,welding,-50
-    booth,assembly,-75
-    """
+  survey = survey_of([
+    ("press", "dock", -75),
+    ("press", "welding", -65),
+    ("press", "assembly", -65),
+    ("dock", "assembly", -65),
+    ("welding", "assembly", -75),
+  ])
   expect retune("press,2,\ndock,3,\nwelding,4,\nassembly,,", "--channels 4", survey)
-    == CommandResult {
-      stdout: """
+    == Report {
+      steps: """
         1. Switch off press (temporarily)
         2. Retune welding from channel 4 to 2
         3. Switch press back on, on channel 4
         4. Switch on new cell assembly on channel 1
-
-        Switched off temporarily: press
-        No plan retunes fewer radios.
-
-                                         This plan  Old module
-        Radios retuned                           2           3
-        Radios retuned twice                     0           0
-        Radios switched off temporarily          1           0
-        Locked radios disturbed                  0           0
-        Cells left without a channel             0           0
-
         """,
-    }
+      switched_off: "press",
+      ours: Column { retuned: 2, off: 1 },
+      theirs: Column { retuned: 3 },
+    }.printed()
 }
 
 fn retune_stores(readings: Str, channels: Int) -> CommandResult {
@@ -260,22 +253,7 @@ test "a reading that has lost its minus sign is refused" with scenarios {
 
 test "one reading of exactly -80 is enough, whatever is beside it" with scenarios {
   expect retune_stores("bay,dock,-0.5\nbay,stores,-80\nyard,dock,-120\nyard,stores,-120", 2)
-    == CommandResult {
-      stdout: """
-        1. Switch on new cell stores on channel 2
-
-        No radio has to be switched off.
-        No plan retunes fewer radios.
-
-                                         This plan  Old module
-        Radios retuned                           0           0
-        Radios retuned twice                     0           0
-        Radios switched off temporarily          0           0
-        Locked radios disturbed                  0           0
-        Cells left without a channel             0           0
-
-        """,
-    }
+    == Report { steps: "1. Switch on new cell stores on channel 2" }.printed()
 }
 
 // Every one of these cells is heard at one spot, at -55.
@@ -346,39 +324,23 @@ test "the first cell that doesn't fit is named, even if a spot is overcrowded to
     == refusal(1, "there's no plan: making room for first needs more channels or fewer locks")
 }
 
-const dock_survey = """
-  spot,cell,dbm
-  dock-press,dock,-50
-  dock-press,press,-75
-  assembly-dock,assembly,-50
-  assembly-dock,dock,-75
-  assembly-press,assembly,-50
-  assembly-press,press,-75
-  """
+const dock_survey =
+  survey_of([("dock", "press", -75), ("assembly", "dock", -75), ("assembly", "press", -75)])
 
 const dock_cells = "cell,channel,locked,barred\ndock,1,yes,\npress,2,,\nassembly,,,3-40\n"
 
 test "the cells file can hold the bars, which may cost more retunings than the old plan"
     with scenarios {
   expect run_on([("cells", dock_cells), ("survey", dock_survey)], "--channels 3 --cell-bars cells")
-    == CommandResult {
-      stdout: """
+    == Report {
+      steps: """
         1. Retune press from channel 2 to 3
         2. Switch on new cell assembly on channel 2
-
-        No radio has to be switched off.
-        No plan retunes fewer radios.
-
-                                         This plan  Old module
-        Radios retuned                           1           0
-        Radios retuned twice                     0           0
-        Radios switched off temporarily          0           0
-        Locked radios disturbed                  0           0
-        Cells left without a channel             0           0
-        Cells left on a barred channel           0           1
-
         """,
-    }
+      ours: Column { retuned: 1 },
+      theirs: Column { barred: 1 },
+      has_bars: true,
+    }.printed()
 }
 
 test "a barred column is ignored unless it's asked for" with scenarios {
@@ -387,37 +349,22 @@ test "a barred column is ignored unless it's asked for" with scenarios {
   expect not printed.contains("barred")
 }
 
-const paint_survey = """
-  spot,cell,dbm
-  dock-paint,dock,-50
-  dock-paint,paint,-75
-  paint-crane,paint,-50
-  paint-crane,crane,-65
-  dock-crane,dock,-50
-  dock-crane,crane,-75
-  """
+const paint_survey =
+  survey_of([("dock", "paint", -75), ("paint", "crane", -65), ("dock", "crane", -75)])
 
 const paint_cells = "dock,1,\npaint,2,\ncrane,4,yes"
 
 test "a barred channel is cleared, even with no new cells" with scenarios {
-  expect retune(paint_cells, "--channels 4 --bar 2", paint_survey) == CommandResult {
-    stdout: """
-      1. Retune dock from channel 1 to 3
-      2. Retune paint from channel 2 to 1
-
-      No radio has to be switched off.
-      No plan retunes fewer radios.
-
-                                       This plan  Old module
-      Radios retuned                           2           0
-      Radios retuned twice                     0           0
-      Radios switched off temporarily          0           0
-      Locked radios disturbed                  0           0
-      Cells left without a channel             0           0
-      Cells left on a barred channel           0           1
-
-      """,
-  }
+  expect retune(paint_cells, "--channels 4 --bar 2", paint_survey)
+    == Report {
+      steps: """
+        1. Retune dock from channel 1 to 3
+        2. Retune paint from channel 2 to 1
+        """,
+      ours: Column { retuned: 2 },
+      theirs: Column { barred: 1 },
+      has_bars: true,
+    }.printed()
 }
 
 test "a radio that's locked on a barred channel is named" with scenarios {
@@ -432,15 +379,8 @@ test "bars that bar nothing only add a row to the table" with scenarios {
       + "Cells left on a barred channel           0           0\n"
 }
 
-const press_survey = """
-  spot,cell,dbm
-  press-welding,press,-50
-  press-welding,welding,-75
-  assembly-press,assembly,-50
-  assembly-press,press,-75
-  assembly-welding,assembly,-50
-  assembly-welding,welding,-75
-  """
+const press_survey =
+  survey_of([("press", "welding", -75), ("assembly", "press", -75), ("assembly", "welding", -75)])
 
 fn retune_press(options: Str, barred: Str) -> CommandResult {
   retune("press,1,\nwelding,2,\nassembly,,", "--channels 4 {options}", press_survey, barred)
@@ -448,26 +388,17 @@ fn retune_press(options: Str, barred: Str) -> CommandResult {
 
 test "a ring waits on a channel that's allowed" with scenarios {
   expect retune_press("--bar 4 --cell-bars bars", "press,1 3\nassembly,1\nassembly,2")
-    == CommandResult {
-      stdout: """
+    == Report {
+      steps: """
         1. Retune welding from channel 2 to 3 (temporarily)
         2. Retune press from channel 1 to 2
         3. Retune welding from channel 3 to 1
         4. Switch on new cell assembly on channel 3
-
-        No radio has to be switched off.
-        No plan retunes fewer radios.
-
-                                         This plan  Old module
-        Radios retuned                           2           0
-        Radios retuned twice                     1           0
-        Radios switched off temporarily          0           0
-        Locked radios disturbed                  0           0
-        Cells left without a channel             0           0
-        Cells left on a barred channel           0           1
-
         """,
-    }
+      ours: Column { retuned: 2, twice: 1 },
+      theirs: Column { barred: 1 },
+      has_bars: true,
+    }.printed()
 }
 
 test "a cell that has every channel barred is named" with scenarios {
@@ -499,37 +430,21 @@ test "the bars of several files add up" with scenarios {
   expect printed.starts_with("1. Switch on new cell a on channel 4\n")
 }
 
-const crane_survey = """
-  spot,cell,dbm
-  crane-press,crane,-50
-  crane-press,press,-55
-  assembly-press,assembly,-50
-  assembly-press,press,-65
-  assembly-crane,assembly,-50
-  assembly-crane,crane,-75
-  """
+const crane_survey =
+  survey_of([("crane", "press", -55), ("assembly", "press", -65), ("assembly", "crane", -75)])
 
 test "a billion channels can be barred, and the old module's figures ignore that" with scenarios {
   options = "--channels 1000000000 --bar 5,1-999999996 --bar 7"
   expect retune("crane,1000000000,yes\npress,5,\nassembly,,", options, crane_survey)
-    == CommandResult {
-      stdout: """
+    == Report {
+      steps: """
         1. Retune press from channel 5 to 999999997
         2. Switch on new cell assembly on channel 999999999
-
-        No radio has to be switched off.
-        No plan retunes fewer radios.
-
-                                         This plan  Old module
-        Radios retuned                           1           2
-        Radios retuned twice                     0           0
-        Radios switched off temporarily          0           0
-        Locked radios disturbed                  0           1
-        Cells left without a channel             0           0
-        Cells left on a barred channel           0           3
-
         """,
-    }
+      ours: Column { retuned: 1 },
+      theirs: Column { retuned: 2, locked: 1, barred: 3 },
+      has_bars: true,
+    }.printed()
 }
 
 test "a hall has no plan if the channels that are left can't hold its cells" with scenarios {
@@ -539,22 +454,15 @@ test "a hall has no plan if the channels that are left can't hold its cells" wit
   )
 }
 
-// Each link is a spot of its own, where the first cell is heard at -55 and the second at this
-// level.
-fn back_out(cells: Str, links: [(Str, Str, Int)], options: Str) -> CommandResult {
-  rows = links.map(((a, b, dbm)) => "{a}-{b},{a},-55\n{a}-{b},{b},{dbm}\n").join("")
-  retune(cells, "{options} --back-out", "spot,cell,dbm\n{rows}")
-}
-
 test "the way back follows the table" with scenarios {
   cells = "gate,1,yes\nwelding,2,\nassembly,,\ncrane,3,yes"
-  links = [
+  survey = survey_of([
     ("gate", "welding", -75),
     ("gate", "assembly", -75),
     ("crane", "assembly", -75),
     ("welding", "assembly", -75),
-  ]
-  expect back_out(cells, links, "--channels 3") == CommandResult {
+  ])
+  expect retune(cells, "--channels 3 --back-out", survey) == CommandResult {
     stdout: """
       1. Retune welding from channel 2 to 3
       2. Switch on new cell assembly on channel 2
@@ -581,219 +489,166 @@ test "the way back follows the table" with scenarios {
 
 test "the way back undoes the last step first" with scenarios {
   cells = "a,1,\nb,2,\nc,2,\nd,1,\nn,,"
-  links = [
+  survey = survey_of([
     ("a", "b", -75),
     ("a", "c", -75),
     ("a", "n", -75),
     ("b", "d", -75),
     ("b", "n", -65),
     ("c", "n", -65),
-  ]
-  expect back_out(cells, links, "--channels 3") == CommandResult {
-    stdout: """
-      1. Retune b from channel 2 to 3
-      2. Retune c from channel 2 to 3
-      3. Retune a from channel 1 to 2
-      4. Switch on new cell n on channel 1
+  ])
+  expect retune(cells, "--channels 3 --back-out", survey)
+    == Report {
+      steps: """
+        1. Retune b from channel 2 to 3
+        2. Retune c from channel 2 to 3
+        3. Retune a from channel 1 to 2
+        4. Switch on new cell n on channel 1
+        """,
+      ours: Column { retuned: 3 },
+      theirs: Column { stranded: 1 },
+      way_back: """
+        1. Switch off new cell n
+        2. Retune a from channel 2 to 1
+        3. Retune c from channel 3 to 2
+        4. Retune b from channel 3 to 2
 
-      No radio has to be switched off.
-      No plan retunes fewer radios.
-
-                                       This plan  Old module
-      Radios retuned                           3           0
-      Radios retuned twice                     0           0
-      Radios switched off temporarily          0           0
-      Locked radios disturbed                  0           0
-      Cells left without a channel             0           1
-
-      To back out:
-      1. Switch off new cell n
-      2. Retune a from channel 2 to 1
-      3. Retune c from channel 3 to 2
-      4. Retune b from channel 3 to 2
-
-      Everything is then as it was.
-
-      """,
-  }
+        Everything is then as it was.
+        """,
+    }.printed()
 }
 
 test "with no steps, there's nothing to back out of" with scenarios {
   cells = "a,1,\nb,3,yes"
-  links = [("a", "b", -65)]
-  expect back_out(cells, links, "--channels 3") == CommandResult {
-    stdout: """
-      Nothing has to change.
+  survey = survey_of([("a", "b", -65)])
+  expect retune(cells, "--channels 3 --back-out", survey)
+    == Report {
+      steps: "Nothing has to change.",
+      way_back: """
+        Nothing has to change.
 
-      No radio has to be switched off.
-      No plan retunes fewer radios.
-
-                                       This plan  Old module
-      Radios retuned                           0           0
-      Radios retuned twice                     0           0
-      Radios switched off temporarily          0           0
-      Locked radios disturbed                  0           0
-      Cells left without a channel             0           0
-
-      To back out:
-      Nothing has to change.
-
-      Everything is then as it was.
-
-      """,
-  }
+        Everything is then as it was.
+        """,
+    }.printed()
 }
 
 test "a wait on a spare channel is marked on the way back too" with scenarios {
   cells = "a,1,\nb,1,\nc,2,\nn,,"
-  links = [("a", "c", -75), ("a", "n", -75), ("b", "n", -75), ("c", "n", -65)]
-  expect back_out(cells, links, "--channels 3") == CommandResult {
-    stdout: """
-      1. Retune a from channel 1 to 3 (temporarily)
-      2. Retune c from channel 2 to 1
-      3. Retune a from channel 3 to 2
-      4. Switch on new cell n on channel 3
+  survey = survey_of([("a", "c", -75), ("a", "n", -75), ("b", "n", -75), ("c", "n", -65)])
+  expect retune(cells, "--channels 3 --back-out", survey)
+    == Report {
+      steps: """
+        1. Retune a from channel 1 to 3 (temporarily)
+        2. Retune c from channel 2 to 1
+        3. Retune a from channel 3 to 2
+        4. Switch on new cell n on channel 3
+        """,
+      ours: Column { retuned: 2, twice: 1 },
+      theirs: Column { stranded: 1 },
+      way_back: """
+        1. Switch off new cell n
+        2. Retune a from channel 2 to 3 (temporarily)
+        3. Retune c from channel 1 to 2
+        4. Retune a from channel 3 to 1
 
-      No radio has to be switched off.
-      No plan retunes fewer radios.
-
-                                       This plan  Old module
-      Radios retuned                           2           0
-      Radios retuned twice                     1           0
-      Radios switched off temporarily          0           0
-      Locked radios disturbed                  0           0
-      Cells left without a channel             0           1
-
-      To back out:
-      1. Switch off new cell n
-      2. Retune a from channel 2 to 3 (temporarily)
-      3. Retune c from channel 1 to 2
-      4. Retune a from channel 3 to 1
-
-      Everything is then as it was.
-
-      """,
-  }
+        Everything is then as it was.
+        """,
+    }.printed()
 }
 
 test "an outage on the way back is named" with scenarios {
   cells = "crane,3,yes\npress,3,\nlathe,1,\npaint,,"
-  links = [("crane", "paint", -65), ("press", "lathe", -65), ("lathe", "paint", -75)]
-  expect back_out(cells, links, "--channels 3") == CommandResult {
-    stdout: """
-      1. Switch off press (temporarily)
-      2. Retune lathe from channel 1 to 3
-      3. Switch press back on, on channel 1
-      4. Switch on new cell paint on channel 1
+  survey = survey_of([("crane", "paint", -65), ("press", "lathe", -65), ("lathe", "paint", -75)])
+  expect retune(cells, "--channels 3 --back-out", survey)
+    == Report {
+      steps: """
+        1. Switch off press (temporarily)
+        2. Retune lathe from channel 1 to 3
+        3. Switch press back on, on channel 1
+        4. Switch on new cell paint on channel 1
+        """,
+      switched_off: "press",
+      ours: Column { retuned: 2, off: 1 },
+      theirs: Column { retuned: 3, off: 1, locked: 1, stranded: 1 },
+      way_back: """
+        1. Switch off new cell paint
+        2. Switch off press (temporarily)
+        3. Retune lathe from channel 3 to 1
+        4. Switch press back on, on channel 3
 
-      Switched off temporarily: press
-      No plan retunes fewer radios.
-
-                                       This plan  Old module
-      Radios retuned                           2           3
-      Radios retuned twice                     0           0
-      Radios switched off temporarily          1           1
-      Locked radios disturbed                  0           1
-      Cells left without a channel             0           1
-
-      To back out:
-      1. Switch off new cell paint
-      2. Switch off press (temporarily)
-      3. Retune lathe from channel 3 to 1
-      4. Switch press back on, on channel 3
-
-      Switched off temporarily: press
-      Everything is then as it was.
-
-      """,
-  }
+        Switched off temporarily: press
+        Everything is then as it was.
+        """,
+    }.printed()
 }
 
 test "outages are named in the order of the way back" with scenarios {
   cells = "crane,3,yes\npress,3,\nlathe,1,\npaint,,\ngate,3,yes\nkiln,3,\nmill,1,\ndock,,"
-  links = [
+  survey = survey_of([
     ("crane", "paint", -65),
     ("press", "lathe", -65),
     ("lathe", "paint", -75),
     ("gate", "dock", -65),
     ("kiln", "mill", -65),
     ("mill", "dock", -75),
-  ]
-  expect back_out(cells, links, "--channels 3") == CommandResult {
-    stdout: """
-      1. Switch off press (temporarily)
-      2. Retune lathe from channel 1 to 3
-      3. Switch press back on, on channel 1
-      4. Switch off kiln (temporarily)
-      5. Retune mill from channel 1 to 3
-      6. Switch kiln back on, on channel 1
-      7. Switch on new cell paint on channel 1
-      8. Switch on new cell dock on channel 1
+  ])
+  expect retune(cells, "--channels 3 --back-out", survey)
+    == Report {
+      steps: """
+        1. Switch off press (temporarily)
+        2. Retune lathe from channel 1 to 3
+        3. Switch press back on, on channel 1
+        4. Switch off kiln (temporarily)
+        5. Retune mill from channel 1 to 3
+        6. Switch kiln back on, on channel 1
+        7. Switch on new cell paint on channel 1
+        8. Switch on new cell dock on channel 1
+        """,
+      switched_off: "press, kiln",
+      ours: Column { retuned: 4, off: 2 },
+      theirs: Column { retuned: 6, off: 2, locked: 2, stranded: 2 },
+      way_back: """
+        1. Switch off new cell dock
+        2. Switch off new cell paint
+        3. Switch off kiln (temporarily)
+        4. Retune mill from channel 3 to 1
+        5. Switch kiln back on, on channel 3
+        6. Switch off press (temporarily)
+        7. Retune lathe from channel 3 to 1
+        8. Switch press back on, on channel 3
 
-      Switched off temporarily: press, kiln
-      No plan retunes fewer radios.
-
-                                       This plan  Old module
-      Radios retuned                           4           6
-      Radios retuned twice                     0           0
-      Radios switched off temporarily          2           2
-      Locked radios disturbed                  0           2
-      Cells left without a channel             0           2
-
-      To back out:
-      1. Switch off new cell dock
-      2. Switch off new cell paint
-      3. Switch off kiln (temporarily)
-      4. Retune mill from channel 3 to 1
-      5. Switch kiln back on, on channel 3
-      6. Switch off press (temporarily)
-      7. Retune lathe from channel 3 to 1
-      8. Switch press back on, on channel 3
-
-      Switched off temporarily: kiln, press
-      Everything is then as it was.
-
-      """,
-  }
+        Switched off temporarily: kiln, press
+        Everything is then as it was.
+        """,
+    }.printed()
 }
 
 test "the way back follows the table's row for bars" with scenarios {
   cells = "a,1,\nn,,"
-  links = [("a", "n", -75)]
-  expect back_out(cells, links, "--channels 3 --bar 2") == CommandResult {
-    stdout: """
-      1. Switch on new cell n on channel 3
+  survey = survey_of([("a", "n", -75)])
+  expect retune(cells, "--channels 3 --bar 2 --back-out", survey)
+    == Report {
+      steps: "1. Switch on new cell n on channel 3",
+      theirs: Column { barred: 1 },
+      has_bars: true,
+      way_back: """
+        1. Switch off new cell n
 
-      No radio has to be switched off.
-      No plan retunes fewer radios.
-
-                                       This plan  Old module
-      Radios retuned                           0           0
-      Radios retuned twice                     0           0
-      Radios switched off temporarily          0           0
-      Locked radios disturbed                  0           0
-      Cells left without a channel             0           0
-      Cells left on a barred channel           0           1
-
-      To back out:
-      1. Switch off new cell n
-
-      Everything is then as it was.
-
-      """,
-  }
+        Everything is then as it was.
+        """,
+    }.printed()
 }
 
 test "with no plan, there's no way back" with scenarios {
   cells = "a,1,yes\nb,2,yes\nn,,"
-  links = [("a", "n", -75), ("b", "n", -75)]
-  expect back_out(cells, links, "--channels 2")
+  survey = survey_of([("a", "n", -75), ("b", "n", -75)])
+  expect retune(cells, "--channels 2 --back-out", survey)
     == refusal(1, "there's no plan: making room for n needs more channels or fewer locks")
 }
 
 test "the way back doesn't bring back a clash that the plan mended" with scenarios {
-  links = [("a", "b", -75), ("a", "n", -75)]
-  result = back_out("a,1,yes\nb,1,\nn,,", links, "--channels 2")
+  survey = survey_of([("a", "b", -75), ("a", "n", -75)])
+  result = retune("a,1,yes\nb,1,\nn,,", "--channels 2 --back-out", survey)
   expect result.exit_code == 0 and result.stdout.ends_with("""
 
     To back out:
@@ -841,54 +696,27 @@ test "a cell that's written with and without a space is refused" with scenarios 
 
 test "a space between two digits tells spots apart" with scenarios {
   survey = "spot,cell,dbm\n1 11,press,-50\n11 1,lathe,-50\n111,paint,-50\n"
-  expect retune("press,1,\nlathe,1,\npaint,,", "--channels 1", survey) == CommandResult {
-    stdout: """
-      1. Switch on new cell paint on channel 1
-
-      No radio has to be switched off.
-      No plan retunes fewer radios.
-
-                                       This plan  Old module
-      Radios retuned                           0           0
-      Radios retuned twice                     0           0
-      Radios switched off temporarily          0           0
-      Locked radios disturbed                  0           0
-      Cells left without a channel             0           0
-
-      """,
-  }
-}
-
-// Each pair is heard at a spot of its own, both at this level.
-fn survey_of(pairs: [(Str, Str, Int)]) -> Text {
-  "spot,cell,dbm\n" + pairs.map(((a, b, dbm)) => "{a}-{b},{a},{dbm}\n{a}-{b},{b},{dbm}\n").join("")
+  expect retune("press,1,\nlathe,1,\npaint,,", "--channels 1", survey)
+    == Report { steps: "1. Switch on new cell paint on channel 1" }.printed()
 }
 
 test "one outage is enough for two rings that share a radio" with scenarios {
   survey = survey_of([("a", "c", -75), ("a", "d", -75), ("b", "d", -75), ("b", "c", -65)])
   barred = "a,1 2 4\nb,1 2 4\nc,2 3 4\nd,1 3 4\n"
   expect retune("a,1,\nb,2,\nc,4,\nd,3,", "--channels 4 --cell-bars bars", survey, barred)
-    == CommandResult {
-      stdout: """
+    == Report {
+      steps: """
         1. Switch off b (temporarily)
         2. Retune d from channel 3 to 2
         3. Retune a from channel 1 to 3
         4. Retune c from channel 4 to 1
         5. Switch b back on, on channel 3
-
-        Switched off temporarily: b
-        No plan retunes fewer radios.
-
-                                         This plan  Old module
-        Radios retuned                           4           3
-        Radios retuned twice                     0           0
-        Radios switched off temporarily          1           0
-        Locked radios disturbed                  0           0
-        Cells left without a channel             0           0
-        Cells left on a barred channel           0           3
-
         """,
-    }
+      switched_off: "b",
+      ours: Column { retuned: 4, off: 1 },
+      theirs: Column { retuned: 3, barred: 3 },
+      has_bars: true,
+    }.printed()
 }
 
 test "a radio waits on a channel before another is retuned to it" with scenarios {
@@ -903,25 +731,17 @@ test "a radio waits on a channel before another is retuned to it" with scenarios
     ("d", "paint", -75),
   ])
   expect retune("b,1,\nc,1,\na,2,\nd,4,\ne,4,\npaint,,", "--channels 4 --back-out", survey)
-    == CommandResult {
-      stdout: """
+    == Report {
+      steps: """
         1. Retune c from channel 1 to 3 (temporarily)
         2. Retune a from channel 2 to 1
         3. Retune c from channel 3 to 2
         4. Retune d from channel 4 to 3
         5. Switch on new cell paint on channel 4
-
-        No radio has to be switched off.
-        No plan retunes fewer radios.
-
-                                         This plan  Old module
-        Radios retuned                           3           1
-        Radios retuned twice                     1           0
-        Radios switched off temporarily          0           0
-        Locked radios disturbed                  0           0
-        Cells left without a channel             0           1
-
-        To back out:
+        """,
+      ours: Column { retuned: 3, twice: 1 },
+      theirs: Column { retuned: 1, stranded: 1 },
+      way_back: """
         1. Switch off new cell paint
         2. Retune d from channel 3 to 4
         3. Retune c from channel 2 to 3 (temporarily)
@@ -929,9 +749,8 @@ test "a radio waits on a channel before another is retuned to it" with scenarios
         5. Retune c from channel 3 to 1
 
         Everything is then as it was.
-
         """,
-    }
+    }.printed()
 }
 
 test "the radio that two rings share is the one that waits" with scenarios {
