@@ -1,0 +1,38 @@
+// Options and files that are wrong, and some that only just aren't.
+import server/scenarios { CommandResult }
+import /src/main { Report, refusal, retune }
+
+test "the band is required, and the numbers are checked" with scenarios {
+  result = retune("", each("", "--channels 0", "--channels 2 --effort 0"), "spot,cell,dbm")
+  expect result.exit_code == 2 and result.stdout == ""
+}
+
+test "a mistake in the cells names its file" with scenarios {
+  expect retune("a,1,\na,2,", "--channels 2") == refusal(2, "cells: line 3: a is listed twice")
+}
+
+test "a mistake in the survey names its file" with scenarios {
+  expect retune("a,1,", "--channels 2")
+    == refusal(2, "survey: line 2: b isn't in the list of cells")
+}
+
+fn retune_stores(readings: Str, channels: Int) -> CommandResult {
+  retune("dock,1,\nstores,,", "--channels {channels}", "spot,cell,dbm\n{readings}")
+}
+
+test "nothing is planned for a cell that was never really heard" with scenarios {
+  expect retune_stores("bay,dock,-50\nbay,stores,-120\naisle,stores,-80.5", 4)
+    == refusal(2, "survey: there's no reading of stores at -80 dBm or more")
+}
+
+test "a reading that has lost its minus sign is refused" with scenarios {
+  expect retune_stores("bay,dock,-50\naisle,stores,-55\nbay,stores,75", 4)
+    == refusal(2, "survey: line 4: dbm has to be below 0, such as -67.5")
+  expect retune_stores("bay,dock,-50\nbay,stores,0\naisle,stores,-55", 4)
+    == refusal(2, "survey: line 3: dbm has to be below 0, such as -67.5")
+}
+
+test "one reading of exactly -80 is enough, whatever is beside it" with scenarios {
+  expect retune_stores("bay,dock,-0.5\nbay,stores,-80\nyard,dock,-120\nyard,stores,-120", 2)
+    == Report { steps: "1. Switch on new cell stores on channel 2" }.printed()
+}
