@@ -226,3 +226,76 @@ test "the way back doesn't return to a channel that the plan cleared" with scena
       """,
   }
 }
+
+test "a radio that clashed with a locked one stays where the plan put it" with scenarios {
+  survey = survey_of([("gate", "press", -75), ("gate", "paint", -75)])
+  expect retune("gate,1,yes\npress,1,\npaint,,", "--channels 2 --back-out", survey)
+    == Report {
+      steps: """
+        1. Retune press from channel 1 to 2
+        2. Switch on new cell paint on channel 2
+        """,
+      ours: Column { retuned: 1 },
+      theirs: Column { retuned: 1 },
+      way_back: """
+        1. Switch off new cell paint
+
+        Not as it was, to avoid a clash or a barred channel: press stays on channel 2 instead of 1.
+        """,
+    }.printed()
+}
+
+test "one radio returns, though another has to stay off a barred channel" with scenarios {
+  cells = "gate,1,yes\nkiln,2,\ncrane,3,yes\nlathe,1,\npaint,,"
+  survey = survey_of([("gate", "kiln", -75), ("crane", "paint", -75), ("lathe", "paint", -75)])
+  expect retune(cells, "--channels 3 --bar 2 --back-out", survey)
+    == Report {
+      steps: """
+        1. Retune kiln from channel 2 to 3
+        2. Retune lathe from channel 1 to 3
+        3. Switch on new cell paint on channel 1
+        """,
+      ours: Column { retuned: 2 },
+      theirs: Column { retuned: 1, locked: 1, barred: 2 },
+      has_bars: true,
+      way_back: """
+        1. Switch off new cell paint
+        2. Retune lathe from channel 3 to 1
+
+        Not as it was, to avoid a clash or a barred channel: kiln stays on channel 3 instead of 2.
+        """,
+    }.printed()
+}
+
+test "a wait becomes an outage if a radio that stays has taken its channel" with scenarios {
+  cells = "press,1,\nlathe,2,\nkiln,4,\npaint,,"
+  survey = survey_of([
+    ("press", "lathe", -75),
+    ("press", "kiln", -75),
+    ("lathe", "kiln", -75),
+    ("press", "paint", -75),
+  ])
+  barred = "lathe,3\nkiln,1-2\npaint,2-3"
+  expect retune(cells, "--channels 4 --bar 4 --cell-bars bars --back-out", survey, barred)
+    == Report {
+      steps: """
+        1. Retune press from channel 1 to 3 (temporarily)
+        2. Retune lathe from channel 2 to 1
+        3. Retune press from channel 3 to 2
+        4. Retune kiln from channel 4 to 3
+        5. Switch on new cell paint on channel 1
+        """,
+      ours: Column { retuned: 3, twice: 1 },
+      theirs: Column { retuned: 1, barred: 1 },
+      has_bars: true,
+      way_back: """
+        1. Switch off new cell paint
+        2. Switch off press (temporarily)
+        3. Retune lathe from channel 1 to 2
+        4. Switch press back on, on channel 1
+
+        Switched off temporarily: press
+        Not as it was, to avoid a clash or a barred channel: kiln stays on channel 3 instead of 4.
+        """,
+    }.printed()
+}

@@ -1,6 +1,6 @@
 // The printed plan, and the table below it.
 import server/scenarios { CommandResult }
-import /src/main { Column, comparison, retune }
+import /src/main { Column, Report, comparison, retune, survey_of }
 
 test "a radio that has to be switched off is named" with scenarios {
   expect retune("new,,\na,1,\nb,2,\nc,2,\nd,1,yes", "--channels 2") == CommandResult {
@@ -36,4 +36,15 @@ test "an empty network has nothing to do" with scenarios {
 test "a plan that's already right is left alone" with scenarios {
   printed = retune("new,3,\na,1,\nb,2,\nc,2,\nd,1,", "--channels 3").stdout
   expect printed.starts_with("Nothing has to change.\n\nNo radio has to be switched off.\n")
+}
+
+test "the radio that's in every clash is the one that moves" with scenarios {
+  survey = survey_of([("hub", "press", -75), ("hub", "lathe", -75)])
+  expect retune("hub,1,\npress,1,\nlathe,1,", "--channels 2 --bar 7-9 --effort 3", survey)
+    == Report {
+      steps: "1. Retune hub from channel 1 to 2",
+      ours: Column { retuned: 1 },
+      theirs: Column { retuned: 2 },
+      has_bars: true,
+    }.printed()
 }

@@ -13,6 +13,14 @@ test "locked radios that clash are named" with scenarios {
     == refusal(1, "there's no plan: a and b are both locked, but need to be 1 channel apart")
 }
 
+test "locked radios on different channels clash if they need a wider gap" with scenarios {
+  survey = survey_of([("gate", "crane", -65), ("gate", "paint", -75)])
+  expect retune("gate,1,yes\ncrane,2,yes\npaint,,", "--channels 9", survey) == refusal(
+    1,
+    "there's no plan: gate and crane are both locked, but need to be 2 channels apart",
+  )
+}
+
 // A replacement for the C module that gives this map, whatever the survey says.
 shared type FaultyModule { pairs: List<legacy.Pair> }
 

@@ -1,6 +1,6 @@
-// Options and files that are wrong, and some that only just aren't.
+// Reading the options and the files, and the mistakes in them.
 import server/scenarios { CommandResult }
-import /src/main { Report, refusal, retune }
+import /src/main { Report, refusal, retune, run_on, survey_of }
 
 test "the band is required, and the numbers are checked" with scenarios {
   result = retune("", each("", "--channels 0", "--channels 2 --effort 0"), "spot,cell,dbm")
@@ -35,4 +35,25 @@ test "a reading that has lost its minus sign is refused" with scenarios {
 test "one reading of exactly -80 is enough, whatever is beside it" with scenarios {
   expect retune_stores("bay,dock,-0.5\nbay,stores,-80\nyard,dock,-120\nyard,stores,-120", 2)
     == Report { steps: "1. Switch on new cell stores on channel 2" }.printed()
+}
+
+test "files are read as a spreadsheet might write them, and the strongest reading counts"
+    with scenarios {
+  cells = "\u{feff}Locked, Cell ,notes,Channel\r\nYES,\"press, east\",old,1\r\nno, paint ,,\r\n"
+  survey = "dbm,spot,cell\r\n-50,bay,\"press, east\"\r\n"
+    + "-75,bay,paint\r\n-58.5,bay,paint\r\n-90,bay,paint\r\n"
+  expect run_on([("cells", cells), ("survey", survey)], "--channels 4")
+    == Report { steps: "1. Switch on new cell paint on channel 4" }.printed()
+}
+
+test "a live radio outside the band is refused" with scenarios {
+  expect retune("paint,,\npress,5,", "--channels 4", survey_of([("press", "paint", -75)]))
+    == refusal(2, "cells: line 3: the channel has to be from 1 to 4, or blank for a new cell")
+}
+
+test "a misspelled column doesn't unlock the radios" with scenarios {
+  cells = "cell,channel,lock\npress,1,yes\npaint,,\n"
+  survey = survey_of([("press", "paint", -75)])
+  expect run_on([("cells", cells), ("survey", survey)], "--channels 4")
+    == refusal(2, "cells: there's no column named locked")
 }
