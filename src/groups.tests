@@ -1,11 +1,8 @@
-import ./samples { live, new_cell, site_of }
+import ./samples { line_of, live, new_cell }
 import ./site { Site }
 
 // In a line of five, radios 0 and 1 have traded channels, 2 is at home, and 3 has made room for 4.
-fn line() -> Site {
-  cells = [live(1), live(2), live(3), live(1), new_cell()]
-  site_of(4, cells, [(0, 1, 1), (1, 2, 1), (2, 3, 1), (3, 4, 1)])
-}
+fn line() -> Site { line_of(4, [live(1), live(2), live(3), live(1), new_cell()]) }
 
 test "a walk gives each group of linked changes once" {
   five = line()

@@ -1,10 +1,11 @@
 import random
 import ./disruption
-import ./legacy { Gap, Legacy }
+import ./legacy { Gap }
+import ./measures { channels_after }
 import ./safety
 import ./samples {
-  all_plans, has_safe_order, is_barred, live, new_cell, off, random_change, random_site, site_of,
-  tune, with_bars, with_random_bars,
+  all_plans, has_safe_order, is_barred, line_of, list_order_plan, live, new_cell, off,
+  random_change, random_site, site_of, tune, with_bars, with_random_bars,
 }
 
 test "a chain is worked from its far end, and the new cell comes last" {
@@ -83,9 +84,7 @@ test "every plan is reached safely, and directly if it can be" {
     site = random_site(edit rng, 6, 4)
     for target in all_plans(site) {
       steps = working_order(site, target)
-      var channels = site.channels()
-      for step in steps { channels[step.cell] = step.channel }
-      expect safety.is_safe(site, steps) and channels == target
+      expect safety.is_safe(site, steps) and channels_after(site, steps) == target
 
       changes = site.cells_where(cell => target[cell] != site.cells[cell].channel).size
       expect (steps.size == changes) == has_direct_order(site, site.channels(), target)
@@ -123,14 +122,10 @@ test "no radio is switched off when one wait on a clear channel would let all th
       steps = working_order(site, target)
       expect safety.is_safe(site, steps)
 
-      var channels = site.channels()
-      for step in steps {
-        if step.channel is none {
-          expect not is_one_wait_enough(site, channels, target)
-          outages += 1
-        }
-
-        channels[step.cell] = step.channel
+      for at, step in steps {
+        if step.channel is not none { continue }
+        expect not is_one_wait_enough(site, channels_after(site, steps[..at]), target)
+        outages += 1
       }
     }
   }
@@ -187,7 +182,7 @@ test "no radio is switched off if another order of the steps would keep it on" {
     var (site, target) = random_change(edit rng, rng.between(4, 10), rng.between(3, 7))
     if round % 2 == 1 { site = with_spares_barred(edit rng, site, target) }
     steps = working_order(site, target)
-    expect safety.is_safe(site, steps) and final_channels(site, steps) == target
+    expect safety.is_safe(site, steps) and channels_after(site, steps) == target
 
     for at, step in steps {
       if step.channel is not none { continue }
@@ -206,17 +201,10 @@ fn with_spares_barred(edit rng: random.Rng, site: Site, target: [Channel?]) -> S
   with_bars(site, [], target.map(to => band.filter(channel => channel != to and rng.below(3) == 0)))
 }
 
-fn final_channels(site: Site, steps: [Step]) -> List<Channel?> {
-  var channels = site.channels()
-  for step in steps { channels[step.cell] = step.channel }
-  channels
-}
-
 // An outage is needless just if the radios on both sides of it are switched off too.
 test "a row of a thousand radios that trade two channels has no needless outage" {
   count = 1_000
-  pairs = List.filled_by(count - 1, at => (Size(at), Size(at + 1), Gap(1)))
-  row = site_of(2, List.filled_by(count, at => live(1 + at % 2)), pairs)
+  row = line_of(2, List.filled_by(count, at => live(1 + at % 2)))
   steps = working_order(row, List.filled_by(count, at => Channel.of(2 - at % 2)))
   were_off = Set.of(switched_off(steps))
   expect safety.is_safe(row, steps)
@@ -243,7 +231,7 @@ test "no radio is switched off if one wait would do, before or after the other s
     var (site, target) = random_change(edit rng, rng.between(4, 8), rng.between(3, 6))
     if round % 2 == 1 { site = with_spares_barred(edit rng, site, target) }
     steps = working_order(site, target)
-    expect safety.is_safe(site, steps) and final_channels(site, steps) == target
+    expect safety.is_safe(site, steps) and channels_after(site, steps) == target
     last = steps.find_last_where(step => step.channel is none) else continue
 
     // The wait may take the place of every detour, or of just the last outage.
@@ -271,8 +259,7 @@ test "the old module's plan is reached safely when thousands of radios are in on
   }
 
   site = site_of(each(16, 21), places.map(((x, y)) => live(1 + x % 4 * 4 + y % 4)), pairs)
-  target = Legacy.list_order_channels(site.cells.size, site.pairs, site.channel_count)
-    .map(channel => Channel.of(channel))
+  target = list_order_plan(site)
   var channels = site.channels()
   for Step { cell, channel } in old_module_order(site, target) {
     if channel is some(used) { expect site.is_clear(cell, used, channels) }

@@ -4,32 +4,15 @@ import ./floors { any_plan_within, has_plan_within, random_floor }
 import ./halls { fewest_in_hall, random_hall, with_holes }
 import ./jostle
 import ./legacy { Pair }
+import ./measures { Harm, fewest_retunings, harm, harm_of_plan, retuned_by }
 import ./samples {
-  all_plans, is_barred, live, locked, new_cell, random_site, site_of, tune, with_bars,
-  with_random_bars,
+  all_plans, is_barred, line_of, list_order_plan, live, locked, new_cell, random_site, site_of,
+  tune, with_bars, with_random_bars,
 }
 import ./site { Cell }
 
 // Plans with no help from the old module.
 fn plan_alone(site: Site, effort: Effort) -> Plan { plan(site, site.cells.map(_ => none), effort) }
-
-fn retuned_by(site: Site, steps: [Step]) -> Int {
-  Set.of(steps.map(step => step.cell)).count(cell => site.cells[cell].channel is not none)
-}
-
-// The answer by brute force, which is none if there's no plan.
-fn fewest_retunings(site: Site) -> Int? {
-  all_plans(site)
-    .map(plan => {
-      var count = 0
-      for index, cell in site.cells {
-        if cell.channel is not none and cell.channel != plan[index] { count += 1 }
-      }
-
-      count
-    })
-    .min()
-}
 
 test "a new cell takes a clear channel if there is one" {
   site = site_of(3, [live(1), new_cell(), live(3)], [(0, 1, 1), (1, 2, 1)])
@@ -131,7 +114,7 @@ test "a search that's cut short never claims more than it knows" {
 // side ends in a lock, so every radio on the long side has to move.
 test "a chain that's too long for the outward search is still found" {
   cells = [locked(1), live(2), new_cell()] + List.filled_by(5_000, at => live(1 + at % 2))
-  line = site_of(2, cells, List.filled_by(cells.size - 1, at => (Size(at), Size(at + 1), 1)))
+  line = line_of(2, cells)
   found = plan_alone(line, Effort { overall: 1_000_000, local: 1_000 })
   expect retuned_by(line, found.steps) == 5_000
 }
@@ -173,11 +156,6 @@ test "however little effort there is, the plan is no worse than a usable old one
   expect usable_count > 100
 }
 
-fn list_order_plan(site: Site) -> List<Channel?> {
-  legacy.Legacy.list_order_channels(site.cells.size, site.pairs, site.channel_count)
-    .map(channel => Channel.of(channel))
-}
-
 test "no radio is switched off if the old plan is as small and switches none off" {
   site = site_of(
     5,
@@ -186,11 +164,6 @@ test "no radio is switched off if the old plan is as small and switches none off
   )
   steps = plan(site, list_order_plan(site), usual_effort).steps
   expect retuned_by(site, steps) == 3 and steps.all(step => step.channel is not none)
-}
-
-// What a factory minds, worst first: radios retuned, outages, and then any other steps.
-fn harm(site: Site, steps: [Step]) -> (Int, Int, Int) {
-  (retuned_by(site, steps), steps.count(step => step.channel is none), steps.size)
 }
 
 test "a usable old plan is never less disruptive than the one that's chosen" {
@@ -204,7 +177,7 @@ test "a usable old plan is never less disruptive than the one that's chosen" {
     effort = if rng.below(2) == 0 { usual_effort } else { Effort { overall: 100, local: 50 } }
     (ours, theirs) = (harm(site, plan(site, old_plan, effort).steps), harm(site, old_steps))
     expect ours <= theirs
-    if ours.0 == theirs.0 and ours.0 > 1 { ties += 1 }
+    if ours.retuned == theirs.retuned and ours.retuned > 1 { ties += 1 }
   }
 
   expect ties > 50
@@ -274,7 +247,7 @@ test "two hundred sites that each need no outage get none" {
   }
 
   copies = site_of(4, cells, pairs)
-  expect harm(copies, plan_alone(copies, usual_effort).steps) == (400, 0, 600)
+  expect harm(copies, plan_alone(copies, usual_effort).steps) == Harm { retuned: 400 }
 }
 
 // The locks leave the new cell only channel 3, and its rival only 8. The radio that's on 8 has one
@@ -298,10 +271,6 @@ test "a radio goes to a high channel if that saves retuning it twice" {
   expect plan_alone(site, usual_effort).steps == [tune(2, 11), tune(1, 8), tune(0, 3)]
 }
 
-fn harm_of_plan(site: Site, target: [Channel?]) -> (Int, Int, Int) {
-  harm(site, order.working_order(site, target))
-}
-
 test "no plan of a small site is gentler than the one that's chosen" {
   set_time_limit(60s)
   var rng = random.new(12), choices = 0
@@ -310,7 +279,7 @@ test "no plan of a small site is gentler than the one that's chosen" {
     harms = all_plans(site).map(target => harm_of_plan(site, target))
     least = harms.min() else continue
     expect harm(site, plan_alone(site, usual_effort).steps) == least
-    if harms.any(other => other.0 == least.0 and other != least) { choices += 1 }
+    if harms.any(other => other.retuned == least.retuned and other != least) { choices += 1 }
   }
 
   expect choices > 100
@@ -322,8 +291,8 @@ test "the second solver finds no gentler plan for a floor with 10 to 16 channels
   for seed in 0..400 {
     site = random_floor(seed, 10, 14)
     ours = harm(site, (plan_alone(site, floor_effort) catch _ { continue }).steps)
-    expect not any_plan_within(site, ours.0, target => harm_of_plan(site, target) < ours)
-    if ours.1 > 0 { unavoidable += 1 }
+    expect not any_plan_within(site, ours.retuned, target => harm_of_plan(site, target) < ours)
+    if ours.outages > 0 { unavoidable += 1 }
   }
 
   expect unavoidable > 10
@@ -347,8 +316,8 @@ test "a hall that has a plan gets one with no detour, and the smallest if one ce
     new_count = [1, 1, 2, 3][rng.below(4)]
     hall = random_hall(edit rng, rng.between(4, 30), new_count)
     fewest = fewest_in_hall(hall) else continue
-    (retuned, outages, step_count) = harm(hall, plan_alone(hall, floor_effort).steps)
-    expect outages == 0 and step_count == retuned + new_count
+    Harm { retuned, outages, second_retunings } = harm(hall, plan_alone(hall, floor_effort).steps)
+    expect outages == 0 and second_retunings == 0
     expect retuned == fewest or new_count > 1
     if fewest >= 10 { long_rows += 1 }
   }
@@ -369,9 +338,9 @@ test "with bars, a small site gets the smallest and gentlest plan, and is only r
     }
 
     found = plan(site, list_order_plan(site), usual_effort)
-    expect harm(site, found.steps) == least and found.fewest_possible == least.0
-    if fewest_retunings(free) != least.0 { changed += 1 }
-    if least.1 > 0 { detours += 1 }
+    expect harm(site, found.steps) == least and found.fewest_possible == least.retuned
+    if fewest_retunings(free) != least.retuned { changed += 1 }
+    if least.outages > 0 { detours += 1 }
   }
 
   expect refused > 500 and changed > 500 and detours > 10
@@ -425,9 +394,10 @@ test "the verdicts on floors with bars agree with the second solver" {
     }
 
     ours = harm(site, found.steps)
-    expect has_plan_within(site, ours.0) and not has_plan_within(site, found.fewest_possible - 1)
-    if ours.0 == found.fewest_possible {
-      expect not any_plan_within(site, ours.0, target => harm_of_plan(site, target) < ours)
+    expect has_plan_within(site, ours.retuned)
+      and not has_plan_within(site, found.fewest_possible - 1)
+    if ours.retuned == found.fewest_possible {
+      expect not any_plan_within(site, ours.retuned, target => harm_of_plan(site, target) < ours)
       smallest += 1
     }
   }
@@ -453,7 +423,7 @@ test "the first cell that its bars leave nowhere to be is named, before any othe
 test "clearing a channel is called the smallest plan, however many radios are on it" {
   count = each(30, 3_000)
   cells = List.filled_by(count, at => live(1 + at % 2))
-  line = site_of(9, cells, List.filled_by(count - 1, at => (Size(at), Size(at + 1), 1)))
+  line = line_of(9, cells)
   found = plan_alone(with_bars(line, [1]), floor_effort)
   expect found.steps.size == count / 2 and found.fewest_possible == count / 2
 }
@@ -496,8 +466,8 @@ test "a hall with just enough room left by its bars gets a plan with no detour" 
     whole = random_hall(edit rng, rng.between(4, 30), new_count)
     hall = with_holes(edit rng, whole)
     fewest = fewest_in_hall(hall) else panic("the band was widened until it had a plan")
-    (retuned, outages, step_count) = harm(hall, plan_alone(hall, floor_effort).steps)
-    expect outages == 0 and step_count == retuned + new_count
+    Harm { retuned, outages, second_retunings } = harm(hall, plan_alone(hall, floor_effort).steps)
+    expect outages == 0 and second_retunings == 0
 
     homeless =
       hall.cells.count(cell => cell.channel is none or is_barred(hall, 0, cell.channel else 1))

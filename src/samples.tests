@@ -2,7 +2,7 @@
 import graph
 import random
 import ./bars { Bars, Span }
-import ./legacy { Gap, Pair }
+import ./legacy { Gap, Legacy, Pair }
 import ./safety { Step }
 import ./site { Cell, Channel, Site }
 
@@ -16,6 +16,11 @@ pub fn site_of(channel_count: Channel, cells: [Cell], pairs: [(Size, Size, Gap)]
     second,
     gap,
   }))
+}
+
+// Each cell has to be on another channel than the next.
+pub fn line_of(channel_count: Channel, cells: [Cell]) -> Site {
+  site_of(channel_count, cells, List.filled_by(cells.size - 1, at => (Size(at), Size(at + 1), 1)))
 }
 
 // The same site, with these channels barred for every cell, and those for each of the first cells.
@@ -91,6 +96,12 @@ pub fn all_plans(site: Site) -> List<List<Channel?>> {
   }
 
   plans
+}
+
+// The old module's plan.
+pub fn list_order_plan(site: Site) -> List<Channel?> {
+  Legacy.list_order_channels(site.cells.size, site.pairs, site.channel_count)
+    .map(channel => Channel.of(channel))
 }
 
 // Makes a site of live radios and a plan for it by chance, so that many are in rings that overlap.

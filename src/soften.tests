@@ -1,11 +1,6 @@
 import random
-import ./disruption
+import ./measures { Harm, harm_of_plan }
 import ./samples { all_plans, live, locked, new_cell, random_site, site_of }
-
-fn measured(board: Board) -> (Int, Int, Int) {
-  counts = disruption.measure(board.site, order.working_order(board.site, board.channels))
-  (counts.retuned, counts.switched_off, counts.retuned_twice)
-}
 
 test "with any effort, a softened plan is still a plan, and no worse" {
   var rng = random.new(14), improved = 0
@@ -13,10 +8,11 @@ test "with any effort, a softened plan is still a plan, and no worse" {
     site = random_site(edit rng, 6, rng.between(3, 5))
     plans = all_plans(site)
     var board = Board.of_plan(site, rng.choice(plans) else continue) else panic("it's a plan")
-    before = measured(board)
+    before = harm_of_plan(site, board.channels)
     soften(edit board, rng.between(0, 5_000), :final)
-    expect plans.has(board.channels) and measured(board) <= before
-    if measured(board) < before { improved += 1 }
+    after = harm_of_plan(site, board.channels)
+    expect plans.has(board.channels) and after <= before
+    if after < before { improved += 1 }
   }
 
   expect improved > 100
@@ -30,8 +26,8 @@ test "new cells that could go in many ways don't use up the effort" {
     [(0, 2, 2), (1, 3, 2), (2, 3, 1)] + List.filled_by(40, at => (0, Size(4 + at), 2)),
   )
   var board = Board.of_plan(site, [3, 2, 1, 4] + List.filled(40, 1)) else panic("it's a plan")
-  expect measured(board) == (2, 1, 0)
+  expect harm_of_plan(site, board.channels) == Harm { retuned: 2, outages: 1 }
 
   soften(edit board, 1_000_000, :final)
-  expect measured(board) == (2, 0, 0)
+  expect harm_of_plan(site, board.channels) == Harm { retuned: 2 }
 }

@@ -1,7 +1,7 @@
 import random
 import ./order
 import ./samples {
-  all_plans, is_barred, live, locked, new_cell, off, random_site, site_of, tune, with_bars,
+  all_plans, is_barred, line_of, live, locked, new_cell, off, random_site, site_of, tune, with_bars,
   with_random_bars,
 }
 
@@ -113,7 +113,7 @@ test "any plan of a small site is undone exactly, or else as far as the rules al
 test "a long chain that has to stay is settled quickly" {
   count = 50_000
   cells = List.filled_by(count, at => live(at + 1))
-  line = site_of(count + 1, cells, List.filled_by(count - 1, at => (Size(at), Size(at + 1), 1)))
+  line = line_of(count + 1, cells)
   steps = List.filled_by(count, at => tune(at, at + 2)).reversed()
   expect undo(line, steps).size == count
   expect undo(with_bars(line, [1]), steps) == []
