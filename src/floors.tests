@@ -2,7 +2,8 @@
 // search, or with the claims' idea of a plan.
 import random
 import ./legacy { Gap }
-import ./samples { is_barred, live, locked, new_cell, site_of }
+import ./measures { fewest_retunings }
+import ./samples { is_barred, live, locked, new_cell, random_site, site_of }
 import ./site { Cell, Channel, Site }
 
 // The cells stand along a hall, and nearer ones need wider gaps. Those that find no clear channel
@@ -93,4 +94,15 @@ fn can_finish(
   }
 
   false
+}
+
+test "the second solver agrees with brute force" {
+  var rng = random.new(8)
+  for _ in 0..300 {
+    site = random_site(edit rng, rng.between(0, 6), rng.between(1, 5))
+    fewest = fewest_retunings(site)
+    for most in 0..=6 {
+      expect has_plan_within(site, most) == (fewest is some(best) and best <= most)
+    }
+  }
 }

@@ -2,6 +2,7 @@
 // counting, which shares nothing with the searches.
 import random
 import ./legacy { Gap }
+import ./measures { fewest_retunings }
 import ./samples { is_barred, live, locked, new_cell, site_of, with_bars }
 import ./site { Channel, Site }
 
@@ -90,4 +91,15 @@ pub fn fewest_in_hall(hall: Site) -> Int? {
   most[posts.size - 1]
     .filter_map((retuned, held) => if held >= hall.cells.size { retuned } else { none })
     .min()
+}
+
+test "counting a hall's retunings agrees with brute force" {
+  var rng = random.new(16)
+  for _ in 0..200 {
+    hall = random_hall(edit rng, rng.between(1, 3), rng.between(1, 2))
+    expect fewest_in_hall(hall) == fewest_retunings(hall)
+
+    holed = with_holes(edit rng, hall)
+    expect fewest_in_hall(holed) == fewest_retunings(holed)
+  }
 }

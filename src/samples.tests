@@ -156,3 +156,17 @@ pub fn has_safe_order(site: Site, steps: [Step]) -> Bool {
 
   found is not none
 }
+
+// Whether the radios can go straight to their targets, one at a time.
+pub fn has_direct_order(site: Site, start: [Channel?], target: [Channel?]) -> Bool {
+  var channels = copy start
+  for _ in site.cells {
+    for cell, channel in target {
+      if channels[cell] is not none and channel is some(c) and site.is_clear(cell, c, channels) {
+        channels[cell] = channel
+      }
+    }
+  }
+
+  site.cells_where(cell => channels[cell] is not none and channels[cell] != target[cell]).is_empty()
+}
