@@ -2,7 +2,7 @@
 // search, or with the claims' idea of a plan.
 import random
 import ./legacy { Gap }
-import ./measures { fewest_retunings }
+import ./measures { Harm, fewest_retunings, harm_of_plan }
 import ./samples { is_barred, live, locked, new_cell, random_site, site_of }
 import ./site { Cell, Channel, Site }
 
@@ -38,7 +38,11 @@ pub fn has_plan_within(site: Site, retunings: Int) -> Bool {
   any_plan_within(site, retunings, _ => true)
 }
 
-pub fn any_plan_within(site: Site, retunings: Int, is_wanted: fn([Channel?]) -> Bool) -> Bool {
+pub fn has_gentler_plan(site: Site, than: Harm) -> Bool {
+  any_plan_within(site, than.retuned, target => harm_of_plan(site, target) < than)
+}
+
+fn any_plan_within(site: Site, retunings: Int, is_wanted: fn([Channel?]) -> Bool) -> Bool {
   var choices = site.cells.map(cell => {
     if cell.is_locked and cell.channel is some(home) {
       span(home, home)

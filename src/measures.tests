@@ -32,6 +32,13 @@ pub fn fewest_retunings(site: Site) -> Int? {
   all_plans(site).map(plan => retunings_in(site, plan)).min()
 }
 
+// The harm of each plan that retunes the fewest radios, by brute force.
+pub fn harms_of_smallest(site: Site) -> List<Harm> {
+  plans = all_plans(site)
+  fewest = plans.map(plan => retunings_in(site, plan)).min()
+  plans.filter(plan => retunings_in(site, plan) == fewest).map(plan => harm_of_plan(site, plan))
+}
+
 fn retunings_in(site: Site, plan: [Channel?]) -> Int {
   var count = 0
   for index, cell in site.cells {

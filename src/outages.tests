@@ -46,15 +46,25 @@ fn with_spares_barred(edit rng: random.Rng, site: Site, target: [Channel?]) -> S
   with_bars(site, [], target.map(to => band.filter(channel => channel != to and rng.below(3) == 0)))
 }
 
+// Draws a change and puts it in order. The steps have to reach its target safely.
+fn random_steps(
+  edit rng: random.Rng,
+  cell_count: Size,
+  band: Channel,
+  has_bars: Bool,
+) -> (Site, List<Step>) {
+  var (site, target) = random_change(edit rng, cell_count, band)
+  if has_bars { site = with_spares_barred(edit rng, site, target) }
+  steps = working_order(site, target)
+  expect safety.is_safe(site, steps) and channels_after(site, steps) == target
+  (site, steps)
+}
+
 test "no radio is switched off if another order of the steps would keep it on" {
   set_time_limit(120s)
   var rng = random.new(29), outages = 0, beside_waits = 0
   for round in 0..20_000 {
-    var (site, target) = random_change(edit rng, rng.between(4, 10), rng.between(3, 7))
-    if round % 2 == 1 { site = with_spares_barred(edit rng, site, target) }
-    steps = working_order(site, target)
-    expect safety.is_safe(site, steps) and channels_after(site, steps) == target
-
+    (site, steps) = random_steps(edit rng, rng.between(4, 10), rng.between(3, 7), round % 2 == 1)
     for at, step in steps {
       if step.channel is not none { continue }
       expect not has_safe_order(site, steps[..at] + steps[at + 1..])
@@ -121,13 +131,11 @@ test "no radio is switched off if one wait would do, before or after the other s
   set_time_limit(120s)
   var rng = random.new(30), outages = 0, beside_waits = 0
   for round in 0..12_000 {
-    var (site, target) = random_change(edit rng, rng.between(4, 8), rng.between(3, 6))
-    if round % 2 == 1 { site = with_spares_barred(edit rng, site, target) }
-    steps = working_order(site, target)
-    expect safety.is_safe(site, steps) and channels_after(site, steps) == target
+    (site, steps) = random_steps(edit rng, rng.between(4, 8), rng.between(3, 6), round % 2 == 1)
     last = steps.find_last_where(step => step.channel is none) else continue
 
     // The wait may take the place of every detour, or of just the last outage.
+    target = channels_after(site, steps)
     straight = steps.filter(step => step.channel == target[step.cell])
     expect not is_one_more_wait_enough(site, straight)
     expect not is_one_more_wait_enough(site, steps[..last] + steps[last + 1..])

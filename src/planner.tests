@@ -1,18 +1,17 @@
 import random
 import ./bars { Bars, Span }
-import ./floors { any_plan_within, has_plan_within, random_floor }
+import ./floors { has_gentler_plan, has_plan_within, random_floor }
 import ./legacy { Gap }
-import ./measures { fewest_retunings, harm, harm_of_plan, retuned_by }
+import ./measures { Harm, fewest_retunings, harm, harms_of_smallest, retuned_by }
 import ./samples {
-  all_plans, list_order_plan, live, locked, new_cell, random_site, site_of, tune, with_bars,
-  with_random_bars,
+  list_order_plan, live, locked, new_cell, random_site, site_of, tune, with_bars, with_random_bars,
 }
 import ./site { Cell }
 
+pub fn no_old_plan(site: Site) -> List<Channel?> { site.cells.map(_ => none) }
+
 // Plans with no help from the old module.
-pub fn plan_alone(site: Site, effort: Effort) -> Plan {
-  plan(site, site.cells.map(_ => none), effort)
-}
+pub fn plan_alone(site: Site, effort: Effort) -> Plan { plan(site, no_old_plan(site), effort) }
 
 // Less than the usual effort, so that hundreds of floors can be tried.
 pub const floor_effort = Effort { overall: 3_000_000, local: 30_000 }
@@ -84,18 +83,31 @@ test "a long bar takes no more effort than a short one, even at the very top of 
   expect plans > 50
 }
 
+// The site has to get the smallest and gentlest plan, and is only refused if it has none. Returns
+// that plan's harm.
+fn check_by_brute_force(site: Site, old_plan: [Channel?]) -> Harm? {
+  least = harms_of_smallest(site).min() else {
+    expect plan_alone(site, usual_effort) fails reason and match reason {
+      :impossible(_) | :locked_clash(_) => true
+      :locked_on_bar(_, _) | :all_barred(_) => site.bars.are_given
+      :gave_up => false
+    }
+
+    return none
+  }
+
+  found = plan(site, old_plan, usual_effort)
+  expect harm(site, found.steps) == least
+  expect fewest_retunings(site) == least.retuned and found.fewest_possible == least.retuned
+  least
+}
+
 test "small sites get the smallest plan, and are refused only if there's none" {
+  set_time_limit(60s)
   var rng = random.new(2), seen = Set<Int?>()
   for _ in 0..1_500 {
     site = random_site(edit rng, rng.between(0, 7), rng.between(1, 5))
-    fewest = fewest_retunings(site)
-    seen.add(fewest)
-    if fewest is none {
-      expect plan_alone(site, usual_effort) fails :impossible(_) | :locked_clash(_)
-    } else {
-      found = plan_alone(site, usual_effort)
-      expect retuned_by(site, found.steps) == fewest and found.fewest_possible == fewest
-    }
+    seen.add(check_by_brute_force(site, no_old_plan(site))?.retuned)
   }
 
   expect seen.has(none) and seen.has(4)
@@ -106,10 +118,8 @@ test "no plan of a small site is gentler than the one that's chosen" {
   var rng = random.new(12), choices = 0
   for _ in 0..4_000 {
     site = random_site(edit rng, rng.between(3, 6), rng.between(3, 6))
-    harms = all_plans(site).map(target => harm_of_plan(site, target))
-    least = harms.min() else continue
-    expect harm(site, plan_alone(site, usual_effort).steps) == least
-    if harms.any(other => other.retuned == least.retuned and other != least) { choices += 1 }
+    least = check_by_brute_force(site, no_old_plan(site)) else continue
+    if harms_of_smallest(site).any(other => other != least) { choices += 1 }
   }
 
   expect choices > 100
@@ -121,14 +131,11 @@ test "with bars, a small site gets the smallest and gentlest plan, and is only r
   for _ in 0..4_000 {
     free = random_site(edit rng, rng.between(1, 6), rng.between(2, 6))
     site = with_random_bars(edit rng, free)
-    least = all_plans(site).map(target => harm_of_plan(site, target)).min() else {
-      expect plan_alone(site, usual_effort) fails reason and reason is not :gave_up
+    least = check_by_brute_force(site, list_order_plan(site)) else {
       refused += 1
       continue
     }
 
-    found = plan(site, list_order_plan(site), usual_effort)
-    expect harm(site, found.steps) == least and found.fewest_possible == least.retuned
     if fewest_retunings(free) != least.retuned { changed += 1 }
     if least.outages > 0 { detours += 1 }
   }
@@ -140,8 +147,7 @@ test "bands wider than the search looks at still get the smallest plan" {
   var rng = random.new(3)
   for _ in 0..100 {
     site = random_site(edit rng, 3, 14)
-    fewest = fewest_retunings(site) else continue
-    expect retuned_by(site, plan_alone(site, usual_effort).steps) == fewest
+    _ = check_by_brute_force(site, no_old_plan(site))
   }
 }
 
@@ -151,37 +157,15 @@ test "bars on the low channels send the search to higher ones" {
   for _ in 0..200 {
     low = List.filled_by(rng.between(5, 14), at => Channel(at + 1)).filter(_ => rng.below(8) > 0)
     site = with_bars(random_site(edit rng, 3, 18), low)
-    fewest = fewest_retunings(site) else continue
-    expect retuned_by(site, plan_alone(site, usual_effort).steps) == fewest
+    _ = check_by_brute_force(site, no_old_plan(site))
   }
 }
 
-test "the verdicts on floors with 10 to 16 channels agree with a second solver" {
-  set_time_limit(40s)
+// The second solver has to agree with each verdict, and find nothing gentler than a plan that's
+// called the smallest. Returns how many of those there were, and how many floors were refused.
+fn check_by_second_solver(floors: [Site]) -> (Int, Int) {
   var smallest = 0, refused = 0
-  for seed in 0..150 {
-    // With more cells, the second solver can take minutes to find that there's no plan.
-    site = random_floor(seed, 10, 16)
-    found = plan_alone(site, floor_effort) catch reason {
-      if reason is :gave_up { continue }
-      expect not has_plan_within(site, site.cells.size)
-      refused += 1
-      continue
-    }
-
-    retuned = retuned_by(site, found.steps)
-    expect has_plan_within(site, retuned) and not has_plan_within(site, found.fewest_possible - 1)
-    if retuned == found.fewest_possible { smallest += 1 }
-  }
-
-  expect smallest > 100 and refused > 30
-}
-
-test "the verdicts on floors with bars agree with the second solver" {
-  set_time_limit(60s)
-  var rng = random.new(22), smallest = 0, refused = 0
-  for seed in 0..150 {
-    site = with_random_bars(edit rng, random_floor(seed, 8, 12))
+  for site in floors {
     found = plan_alone(site, floor_effort) catch reason {
       if reason is :gave_up { continue }
       expect not has_plan_within(site, site.cells.size)
@@ -193,11 +177,27 @@ test "the verdicts on floors with bars agree with the second solver" {
     expect has_plan_within(site, ours.retuned)
       and not has_plan_within(site, found.fewest_possible - 1)
     if ours.retuned == found.fewest_possible {
-      expect not any_plan_within(site, ours.retuned, target => harm_of_plan(site, target) < ours)
+      expect not has_gentler_plan(site, ours)
       smallest += 1
     }
   }
 
+  (smallest, refused)
+}
+
+// With more cells, the second solver can take minutes to find that there's no plan.
+test "the verdicts on floors with 10 to 16 channels agree with a second solver" {
+  set_time_limit(120s)
+  (smallest, refused) =
+    check_by_second_solver(List.filled_by(150, seed => random_floor(seed, 10, 16)))
+  expect smallest > 100 and refused > 30
+}
+
+test "the verdicts on floors with bars agree with the second solver" {
+  set_time_limit(60s)
+  var rng = random.new(22)
+  floors = List.filled_by(150, seed => with_random_bars(edit rng, random_floor(seed, 8, 12)))
+  (smallest, refused) = check_by_second_solver(floors)
   expect smallest > 50 and refused > 20
 }
 

@@ -1,8 +1,8 @@
 import random
 import ./effort { usual_effort }
-import ./floors { any_plan_within, random_floor }
+import ./floors { has_gentler_plan, random_floor }
 import ./legacy { Gap }
-import ./measures { Harm, harm, harm_of_plan, retuned_by }
+import ./measures { Harm, harm, retuned_by }
 import ./planner { floor_effort, plan_alone }
 import ./safety
 import ./samples { list_order_plan, live, locked, new_cell, random_site, site_of, tune }
@@ -74,7 +74,7 @@ test "the second solver finds no gentler plan for a floor with 10 to 16 channels
   for seed in 0..400 {
     site = random_floor(seed, 10, 14)
     ours = harm(site, (plan_alone(site, floor_effort) catch _ { continue }).steps)
-    expect not any_plan_within(site, ours.retuned, target => harm_of_plan(site, target) < ours)
+    expect not has_gentler_plan(site, ours)
     if ours.outages > 0 { unavoidable += 1 }
   }
 

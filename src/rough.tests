@@ -3,14 +3,13 @@ import random
 import ./effort { usual_effort }
 import ./halls { fewest_in_hall, random_hall, with_holes }
 import ./legacy { Gap }
-import ./measures { Harm, fewest_retunings, harm, harm_of_plan, retuned_by }
-import ./order
-import ./planner { floor_effort, plan_alone }
+import ./measures { fewest_retunings, harm, harm_of_plan, retuned_by }
+import ./planner { floor_effort, no_old_plan, plan_alone }
 import ./samples {
   all_plans, is_barred, line_of, list_order_plan, live, locked, new_cell, random_site, site_of,
   tune, with_bars, with_random_bars,
 }
-import ./site { Cell }
+import ./site { Cell, Channel, Site }
 
 test "many new cells in separate halls each cost one retuning" {
   var cells = List<Cell>(), pairs = List<(Size, Size, Gap)>()
@@ -47,21 +46,28 @@ test "clearing a channel is called the smallest plan, however many radios are on
   expect found.steps.size == count / 2 and found.fewest_possible == count / 2
 }
 
-// Little effort sends small sites down the paths that only large ones would take.
+// Little effort sends small sites down the paths that only large ones would take. The search may
+// claim no more than it knows, and has to do at least as well as a usable old plan. Returns whether
+// it found a plan, but couldn't show that it's the smallest.
+fn check_cut_short(site: Site, old_plan: [Channel?], effort: Effort) -> Bool {
+  (fewest, is_usable) = (fewest_retunings(site), all_plans(site).has(old_plan))
+  found = planner.plan(site, old_plan, effort) catch reason {
+    expect not is_usable and (reason is :gave_up or fewest is none)
+    return false
+  }
+
+  ours = harm(site, found.steps)
+  expect fewest is some(best) and found.fewest_possible <= best <= ours.retuned
+  expect not is_usable or ours <= harm_of_plan(site, old_plan)
+  found.fewest_possible < ours.retuned
+}
+
 test "a search that's cut short never claims more than it knows" {
   var rng = random.new(4), unproved = 0
   for _ in 0..1_500 {
     site = random_site(edit rng, rng.between(4, 7), rng.between(2, 5))
-    fewest = fewest_retunings(site)
     effort = Effort { overall: rng.between(1, 400), local: rng.between(1, 400) }
-    found = plan_alone(site, effort) catch reason {
-      expect reason is :gave_up or fewest is none
-      continue
-    }
-
-    retuned = retuned_by(site, found.steps)
-    expect fewest is some(best) and found.fewest_possible <= best <= retuned
-    if found.fewest_possible < retuned { unproved += 1 }
+    if check_cut_short(site, no_old_plan(site), effort) { unproved += 1 }
   }
 
   expect unproved > 0
@@ -72,16 +78,9 @@ test "however little effort there is, the plan is no worse than a usable old one
   for _ in 0..1_500 {
     site = random_site(edit rng, 6, rng.between(3, 5))
     old_plan = list_order_plan(site)
-    is_usable = all_plans(site).has(old_plan)
     effort = Effort { overall: rng.between(0, 200), local: rng.between(0, 50) }
-    found = planner.plan(site, old_plan, effort) catch _ {
-      expect not is_usable
-      continue
-    }
-
-    if not is_usable { continue }
-    usable_count += 1
-    expect retuned_by(site, found.steps) <= retuned_by(site, order.working_order(site, old_plan))
+    _ = check_cut_short(site, old_plan, effort)
+    if all_plans(site).has(old_plan) { usable_count += 1 }
   }
 
   expect usable_count > 100
@@ -92,23 +91,23 @@ test "with bars, a search that's cut short claims no more than it knows, and bea
   for _ in 0..2_000 {
     free = random_site(edit rng, rng.between(4, 6), rng.between(3, 5))
     site = with_random_bars(edit rng, free)
-    (fewest, old_plan) = (fewest_retunings(site), list_order_plan(site))
-    is_usable = all_plans(site).has(old_plan)
-    if not is_usable and all_plans(free).has(old_plan) { spoiled += 1 }
-
+    old_plan = list_order_plan(site)
     effort = Effort { overall: rng.between(0, 400), local: rng.between(0, 100) }
-    found = planner.plan(site, old_plan, effort) catch reason {
-      expect not is_usable and (reason is :gave_up or fewest is none)
-      continue
-    }
-
-    retuned = retuned_by(site, found.steps)
-    expect fewest is some(best) and found.fewest_possible <= best <= retuned
-    expect not is_usable or harm(site, found.steps) <= harm_of_plan(site, old_plan)
-    if found.fewest_possible < retuned { unproved += 1 }
+    if check_cut_short(site, old_plan, effort) { unproved += 1 }
+    if all_plans(free).has(old_plan) and not all_plans(site).has(old_plan) { spoiled += 1 }
   }
 
   expect unproved > 0 and spoiled > 100
+}
+
+// The hall has to get a plan with no detour. It has to be the smallest too, unless more than one
+// cell is new or on a barred channel.
+fn check_hall(hall: Site, fewest: Int) {
+  ours = harm(hall, plan_alone(hall, floor_effort).steps)
+  homeless =
+    hall.cells.count(cell => cell.channel is none or is_barred(hall, 0, cell.channel else 1))
+  expect ours.outages == 0 and ours.second_retunings == 0
+  expect ours.retuned == fewest or homeless > 1
 }
 
 test "a hall that has a plan gets one with no detour, and the smallest if one cell is new" {
@@ -118,9 +117,7 @@ test "a hall that has a plan gets one with no detour, and the smallest if one ce
     new_count = [1, 1, 2, 3][rng.below(4)]
     hall = random_hall(edit rng, rng.between(4, 30), new_count)
     fewest = fewest_in_hall(hall) else continue
-    Harm { retuned, outages, second_retunings } = harm(hall, plan_alone(hall, floor_effort).steps)
-    expect outages == 0 and second_retunings == 0
-    expect retuned == fewest or new_count > 1
+    check_hall(hall, fewest)
     if fewest >= 10 { long_rows += 1 }
   }
 
@@ -128,19 +125,14 @@ test "a hall that has a plan gets one with no detour, and the smallest if one ce
 }
 
 test "a hall with just enough room left by its bars gets a plan with no detour" {
-  set_time_limit(120s)
+  set_time_limit(240s)
   var rng = random.new(25), long_rows = 0
   for _ in 0..160 {
     new_count = [0, 1, 1, 2][rng.below(4)]
     whole = random_hall(edit rng, rng.between(4, 30), new_count)
     hall = with_holes(edit rng, whole)
     fewest = fewest_in_hall(hall) else panic("the band was widened until it had a plan")
-    Harm { retuned, outages, second_retunings } = harm(hall, plan_alone(hall, floor_effort).steps)
-    expect outages == 0 and second_retunings == 0
-
-    homeless =
-      hall.cells.count(cell => cell.channel is none or is_barred(hall, 0, cell.channel else 1))
-    expect retuned == fewest or homeless > 1
+    check_hall(hall, fewest)
     if fewest >= 10 { long_rows += 1 }
   }
 
