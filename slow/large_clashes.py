@@ -11,9 +11,10 @@ sys.path.insert(0, str(pathlib.Path(__file__).resolve().parent.parent / "test"))
 from clashes import on_one_channel, resurveyed, retuned_in_seconds
 
 # These bounds are what a search of minutes found.
-assert retuned_in_seconds(*resurveyed(random.Random(3), 100), band=24) <= 2_104
-assert retuned_in_seconds(*on_one_channel(random.Random(2), 100), band=20) <= 8_271
+assert retuned_in_seconds(resurveyed(random.Random(3), 100, band=24)) <= 2_104
+assert retuned_in_seconds(on_one_channel(random.Random(2), 100, band=20)) <= 8_271
 
-site = resurveyed(random.Random(3), 316)
-assert retuned_in_seconds(*site, band=24) <= 21_223
-assert retuned_in_seconds(*site, band=16) <= 21_205
+site = resurveyed(random.Random(3), 316, band=24)
+assert retuned_in_seconds(site) <= 21_223
+site.band = 16
+assert retuned_in_seconds(site) <= 21_205
