@@ -244,17 +244,17 @@ The C module runs in a sandbox. A plan of its own that clashes or leaves the ban
 - The way back passes its check, and it undoes every step, last first, if no radio clashed or was on
   a barred channel before the work. Otherwise, no radios that stay could safely join those that
   return, though another choice might let more return. Thousands of small sites are compared with
-  brute force, and test/factory.py carries out the printed way back.
+  brute force, and the scripts in test/ carry out the printed way back.
 - A locked radio on a barred channel, or a cell with every channel barred, is reported first.
 - The files and options are read correctly, and a survey within the limits is accepted. That
   includes the lists of bars, which rows belong to one spot, and which names are too alike.
 - Large sites take seconds. test/clashes.py and slow/large_clashes.py have many radios that already
   clash, and test/quiet.py has sites with nothing to retune.
 - The exit codes are right, and so is the wording of a refusal, with the cells that it names.
-- The comparison table is right, and the old module hands out channels in list order.
-  test/factory.py carries out the printed text on up to 10,000 cells, with its own map and its own
-  list-order plan. For the old module's radios that are retuned twice or switched off, it has exact
-  figures on one factory, and only bounds on the others. slow/large_factory.py clears a channel
+- The comparison table is right, and the old module hands out channels in list order. The scripts in
+  test/ carry out the printed text on factories of up to 10,000 cells, with their own map and their
+  own list-order plan. For the old module's radios that are retuned twice or switched off, they have
+  exact figures on one site, and only bounds on the others. slow/large_factory.py clears a channel
   among 100,000 cells.
 
 ## Changing it

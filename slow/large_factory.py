@@ -7,6 +7,6 @@ import pathlib
 import sys
 
 sys.path.insert(0, str(pathlib.Path(__file__).resolve().parent.parent / "test"))
-import factory
+from clearing import try_clearing
 
-assert factory.try_clearing(side=316, band=12, seed=4) <= 1.25
+assert try_clearing(side=316, band=12, seed=4) <= 1.25
